@@ -1,0 +1,23 @@
+# Notes
+
+## Open questions about the spec
+- **How old is an aggregate?** SPEC.md stamps it at its interval's end, and counts age from "the
+  original observation", of which it has several. Here it's marked observed, and is as old as the
+  newest of them. Counting from the stamp would let aggregation make a stale value fresh.
+- **Do fills count in an aggregate?** Here they don't, since a sum or a count would then include
+  values that nobody measured, and be marked observed.
+- **What does the limit mean for interpolation?** Here both ends have to be within the limit of the
+  time asked for. It isn't a limit on the width of the gap.
+
+## Rules that must always hold
+1. Looking backward never sees the future: adding or changing later items doesn't alter what
+   `:previous` or an aggregate gives for an earlier time.
+2. I never get a value that's older than my limit, counted from when it was really observed,
+   however many times it has been filled since.
+3. A value that nobody observed at that time is never passed off as observed, and a fill tells me
+   the times that it came from.
+4. Each of my items and grid times gets exactly one answer, in order, and it's from the previous,
+   next or nearest item, as I asked.
+5. Filling gaps never changes a value that I already had.
+6. Each observation that the grid covers counts in exactly one interval, stamped at its end.
+7. On sorted input, the work is linear in input plus output.

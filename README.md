@@ -1,0 +1,3 @@
+# timealign
+
+As-of joins, regular resampling and gap filling for irregular timestamped values of any type.
