@@ -1,0 +1,35 @@
+// The values that go into a series and come out of it, each marked with where it came from.
+
+// The times of the earliest and latest observations behind a value. They're equal unless the value
+// was interpolated.
+pub data Sources { first: Int, last: Int } where first <= last
+
+// How far `time` is from the furthest source. Two Ints can be further apart than an Int can hold.
+pub fn Sources.age_at(self, time: Int) -> i128 {
+  max(i128(time) - i128(@first), i128(@last) - i128(time))
+}
+
+// What's known for one time. An observed value comes with the time when it was observed. That's its
+// point's own time, except in an aggregate, where it's that of the newest observation.
+pub type Reading<T: Owned> = observed(T, Int) | filled(T, Sources) | missing
+
+// The value, whether it was observed or filled.
+pub fn Reading.value(self) -> read T? {
+  match self {
+    :observed(value, _) | :filled(value, _) => value
+    :missing => none
+  }
+}
+
+// When the value was observed, however it got here.
+pub fn Reading.sources(self) -> Sources? {
+  match self {
+    :observed(_, at) => Sources { first: at, last: at }
+    :filled(_, sources) => sources
+    :missing => none
+  }
+}
+
+// An observation can't be stamped before it was made, or looking back could reveal it early.
+pub data Point<T: Owned> { time: Int, reading: Reading<T> }
+  where if reading is :observed(_, at) { at <= time } else { true }
