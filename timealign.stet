@@ -4,6 +4,7 @@
 
 pub module
 
+import ./core/lookup
 import ./core/point
 
 must only panic explicitly
@@ -11,6 +12,8 @@ must only panic explicitly
 pub type Sources = point.Sources
 pub type Reading<T: Owned> = point.Reading<T>
 pub type Point<T: Owned> = point.Point<T>
+pub type Method = lookup.Method
+pub type MaxAge = lookup.MaxAge
 
 // A value that was measured at `time`.
 pub fn observed<T: Owned>(time: Int, take value: T) -> Point<T> {
@@ -37,4 +40,25 @@ fn is_in_order<T: Owned>(points: [Point<T>]) -> Bool {
   }
 
   true
+}
+
+// An item, and what a series had for the item's time.
+pub data Joined<Item: Owned, T: Owned> { item: Item, reading: Reading<T> }
+
+// Pairs each item with the series' value for its time, or with :missing if there's none within
+// `max_age`. The items may be in any order, and the result is in the same one.
+pub fn join<Item: Owned + Copy, T: Owned + Copy>(
+  items: [Item],
+  time_of: fn(Item) -> Int,
+  series: Series<T>,
+  method: Method,
+  max_age: MaxAge?,
+) -> List<Joined<Item, T>> {
+  found = lookup.points_at_any(series.points, items.map(time_of), method, max_age)
+  var joined = List<Joined<Item, T>>()
+  for k, each in take found {
+    joined.push(Joined { item: items[k], reading: each.reading })
+  }
+
+  joined
 }

@@ -30,6 +30,11 @@ pub fn Reading.sources(self) -> Sources? {
   }
 }
 
+// The same value marked as a fill. It keeps its sources, so it's no fresher than it was.
+pub fn Reading.as_fill<T: Owned + Copy>(self) -> Reading<T> {
+  if self is :observed(value, at) { :filled(value, Sources { first: at, last: at }) } else { self }
+}
+
 // An observation can't be stamped before it was made, or looking back could reveal it early.
 pub data Point<T: Owned> { time: Int, reading: Reading<T> }
   where if reading is :observed(_, at) { at <= time } else { true }

@@ -1,0 +1,63 @@
+import timealign { Series, gap, join, observed }
+import ./helpers { at, between, carried, point, series_of }
+
+data Order { id: Text, placed: Int }
+
+test "orders get the latest quote, and stay in the order given" {
+  quotes = Series<Text>.new([observed(10, "bid 99"), observed(20, "bid 98")])
+  orders = [
+    Order { id: "late", placed: 25 },
+    Order { id: "early", placed: 9 },
+    Order { id: "on time", placed: 10 },
+  ]
+
+  joined = join(orders, order => order.placed, quotes, :previous, max_age: none)
+  expect joined.map(row => row.item.id) == ["late", "early", "on time"]
+  expect joined.map(row => row.reading.value() else "no quote") == ["bid 98", "no quote", "bid 99"]
+}
+
+test "a value is observed only at its own time, and filled after it" {
+  series = series_of([(10, 1)])
+  expect at(series, 9, :previous, none) == :missing
+  expect at(series, 10, :previous, none) == :observed(1, 10)
+  expect at(series, 11, :previous, none) == carried(1, 10)
+}
+
+test "a value may be exactly as old as the limit, and no older" {
+  series = series_of([(10, 1)])
+  expect at(series, 15, :previous, 5) == carried(1, 10)
+  expect at(series, 16, :previous, 5) == :missing
+  expect at(series, 10, :previous, 0) == :observed(1, 10)
+  expect at(series, 11, :previous, 0) == :missing
+}
+
+test "previous takes the last of equal times, and passes over gaps" {
+  series = Series<Int>.new([observed(10, 1), observed(10, 2), gap(10), gap(12)])
+  expect at(series, 10, :previous, none) == :observed(2, 10)
+  expect at(series, 13, :previous, none) == carried(2, 10)
+}
+
+test "a fill is as old as its source" {
+  series = Series.new([point(10, carried(1, 3))])
+  expect at(series, 11, :previous, 8) == carried(1, 3)
+  expect at(series, 11, :previous, 7) == :missing
+  expect at(series, 10, :previous, 6) == :missing
+}
+
+test "previous doesn't use a fill until all of its sources have been observed" {
+  series = Series.new([observed(0, 1), point(5, between(2, 0, 10))])
+  expect at(series, 9, :previous, none) == carried(1, 0)
+  expect at(series, 10, :previous, none) == between(2, 0, 10)
+}
+
+test "times may be as far apart as Ints can be" {
+  series = series_of([(Int.min_value(), 1)])
+  expect at(series, Int.max_value(), :previous, none) == carried(1, Int.min_value())
+  expect at(series, Int.max_value(), :previous, Int.max_value()) == :missing
+  expect at(series, -1, :previous, Int.max_value()) == carried(1, Int.min_value())
+}
+
+test "either side may be empty" {
+  expect at(series_of([]), 3, :previous, none) == :missing
+  expect join(List<Int>(), time => time, series_of([(1, 1)]), :previous, none).is_empty()
+}
