@@ -4,8 +4,8 @@ import ./point { Point, Reading }
 // The most that a value's age may be, in the same unit as the times.
 pub type MaxAge = Int where it >= 0
 
-// Which point supplies the value for a time.
-pub type Method = previous
+// Which point supplies the value for a time. Only :previous never looks ahead.
+pub type Method = previous | next | nearest
 
 // One point for each of `times`. Both lists have to be in order of time.
 pub fn points_at<T: Owned + Copy>(
@@ -17,8 +17,19 @@ pub fn points_at<T: Owned + Copy>(
   limit = limit_of(max_age)
   match method {
     :previous => {
-      before = find_before(points, times)
-      List.filled_by(times.size, k => carry(points, before[k], times[k], limit))
+      before = find_before(points, times, 0, limit)
+      List.filled_by(times.size, k => carry(points, before[k], times[k]))
+    }
+    :next => {
+      after = find_after(points, times, 0, limit)
+      List.filled_by(times.size, k => carry(points, after[k], times[k]))
+    }
+    :nearest => {
+      before = find_before(points, times, limit, limit)
+      after = find_after(points, times, limit, limit)
+      List.filled_by(times.size, k => {
+        carry(points, nearer(points, before[k], after[k], times[k]), times[k])
+      })
     }
   }
 }
@@ -46,38 +57,65 @@ fn limit_of(max_age: MaxAge?) -> i128 {
   if max_age is some(age) { age } else { 1 << 64 }
 }
 
-// For each time, the position of the last point at or before it that has a value, passing over any
-// that were filled from after that time.
-fn find_before<T: Owned>(points: [Point<T>], times: [Int]) -> List<Size?> {
+// For each time, the position of the last point at or before it that has a value, or none if that
+// value is too old. It passes over fills that came from more than `reach` after the time.
+fn find_before<T: Owned>(
+  points: [Point<T>],
+  times: [Int],
+  reach: i128,
+  limit: i128,
+) -> List<Size?> {
   var found = List<Size?>.filled(times.size, none), end = points.size
 
   // This goes backward because a point that's ruled out for one time is then ruled out for all that
   // are left, so no point is passed twice.
   for k in reverse 0..times.size {
-    while end > 0 and not can_precede(points[end - 1], times[k]) { end -= 1 }
-    if end > 0 { found[k] = end - 1 }
+    while end > 0 and not can_precede(points[end - 1], times[k], reach) { end -= 1 }
+    if end > 0 and is_fresh(points[end - 1], times[k], limit) { found[k] = end - 1 }
   }
 
   found
 }
 
-fn can_precede<T: Owned>(point: Point<T>, time: Int) -> Bool {
-  point.time <= time and point.reading.sources() is some(sources) and sources.last <= time
-}
-
-// Moves the value of the point that was found to `time`, unless it would be too old there.
-fn carry<T: Owned + Copy>(points: [Point<T>], found: Size?, time: Int, limit: i128) -> Point<T> {
-  if found is some(at) and is_fresh(points[at].reading, time, limit) {
-    source = points[at]
-    Point {
-      time,
-      reading: if source.time == time { source.reading } else { source.reading.as_fill() },
-    }
-  } else {
-    Point { time, reading: :missing }
+// The mirror image of find_before.
+fn find_after<T: Owned>(points: [Point<T>], times: [Int], reach: i128, limit: i128) -> List<Size?> {
+  var found = List<Size?>.filled(times.size, none), start = 0
+  for k in 0..times.size {
+    while start < points.size and not can_follow(points[start], times[k], reach) { start += 1 }
+    if start < points.size and is_fresh(points[start], times[k], limit) { found[k] = start }
   }
+
+  found
 }
 
-fn is_fresh<T: Owned>(reading: Reading<T>, time: Int, limit: i128) -> Bool {
-  reading.sources() is some(sources) and sources.age_at(time) <= limit
+fn can_precede<T: Owned>(point: Point<T>, time: Int, reach: i128) -> Bool {
+  point.time <= time
+    and point.reading.sources() is some(sources)
+    and i128(sources.last) - i128(time) <= reach
+}
+
+fn can_follow<T: Owned>(point: Point<T>, time: Int, reach: i128) -> Bool {
+  point.time >= time
+    and point.reading.sources() is some(sources)
+    and i128(time) - i128(sources.first) <= reach
+}
+
+fn is_fresh<T: Owned>(point: Point<T>, time: Int, limit: i128) -> Bool {
+  point.reading.sources() is some(sources) and sources.age_at(time) <= limit
+}
+
+// A tie goes to the earlier point, since that one was already known.
+fn nearer<T: Owned>(points: [Point<T>], before: Size?, after: Size?, time: Int) -> Size? {
+  earlier = before else return after
+  later = after else return before
+  behind = i128(time) - i128(points[earlier].time)
+  ahead = i128(points[later].time) - i128(time)
+  if behind <= ahead { earlier } else { later }
+}
+
+// Moves the value of the point that was found to `time`.
+fn carry<T: Owned + Copy>(points: [Point<T>], found: Size?, time: Int) -> Point<T> {
+  at = found else return Point { time, reading: :missing }
+  source = points[at]
+  if source.time == time { source } else { Point { time, reading: source.reading.as_fill() } }
 }

@@ -61,3 +61,36 @@ test "either side may be empty" {
   expect at(series_of([]), 3, :previous, none) == :missing
   expect join(List<Int>(), time => time, series_of([(1, 1)]), :previous, none).is_empty()
 }
+
+test "next takes the first of equal times, within the limit" {
+  series = series_of([(10, 1), (10, 2)])
+  expect at(series, 6, :next, 3) == :missing
+  expect at(series, 7, :next, 3) == carried(1, 10)
+  expect at(series, 10, :next, 3) == :observed(1, 10)
+  expect at(series, 11, :next, none) == :missing
+}
+
+test "next doesn't use a value that was carried from the past" {
+  series = Series.new([point(5, carried(1, 0)), observed(6, 2)])
+  expect at(series, 4, :next, none) == carried(2, 6)
+}
+
+test "nearest gives a tie to the earlier point" {
+  series = series_of([(10, 1), (10, 2), (20, 3), (20, 4)])
+  expect at(series, 15, :nearest, none) == carried(2, 10)
+  expect at(series, 16, :nearest, none) == carried(3, 20)
+  expect at(series, 20, :nearest, none) == :observed(4, 20)
+  expect at(series, 15, :nearest, 4) == :missing
+}
+
+test "stale fills don't hide a fresh observation from nearest" {
+  series = Series.new([point(8, carried(1, 0)), point(9, carried(1, 0)), observed(10, 2)])
+  expect at(series, 8, :nearest, 3) == carried(2, 10)
+  expect at(series, 8, :nearest, 8) == carried(1, 0)
+}
+
+test "nearest compares distances that don't fit in an Int" {
+  series = series_of([(Int.min_value(), 1), (Int.max_value(), 2)])
+  expect at(series, -1, :nearest, none).value() == 1
+  expect at(series, 0, :nearest, none).value() == 2
+}

@@ -1,0 +1,83 @@
+// A slow and obvious version of the package, which searches every point for every answer.
+import timealign { MaxAge, Method, Point, Reading, Series, Sources, join }
+
+// There are few times, so that they often coincide.
+pub type Tick = Int where -12 <= it <= 12
+pub type Limit = Int where 0 <= it <= 12
+
+pub type Entry = measured(Tick) | empty(Tick) | summary(Tick, Limit) | fill(Tick, Tick, Limit)
+
+// Unsorted points of every kind. Each has a different value, so that an answer shows which was
+// used.
+pub fn points_of(entries: [Entry]) -> List<Point<Int>> {
+  List.filled_by(entries.size, i => match entries[i] {
+    :measured(time) => Point { time, reading: :observed(i, time) }
+    :empty(time) => Point { time, reading: :missing }
+    :summary(time, age) => Point { time, reading: :observed(i, time - age) }
+    :fill(time, first, width) => Point {
+      time,
+      reading: :filled(i, Sources { first, last: first + width }),
+    }
+  })
+}
+
+data Known { time: Int, value: Int, first: Int, last: Int, is_observed: Bool }
+
+fn known_of(points: [Point<Int>]) -> List<Known> {
+  var known = List<Known>()
+  for Point { time, reading } in points {
+    match reading {
+      :observed(value, at) =>
+        known.push(Known { time, value, first: at, last: at, is_observed: true })
+      :filled(value, Sources { first, last }) =>
+        known.push(Known { time, value, first, last, is_observed: false })
+      :missing => {}
+    }
+  }
+
+  known.sorted_by(each => each.time)
+}
+
+fn if_fresh(found: Known?, time: Int, limit: Int) -> Known? {
+  known = try found
+  if (known.first - time).abs() <= limit and (known.last - time).abs() <= limit {
+    known
+  } else {
+    none
+  }
+}
+
+fn moved(found: Known?, time: Int) -> Reading<Int> {
+  known = found else return :missing
+  if known.is_observed and known.time == time { return :observed(known.value, known.last) }
+  :filled(known.value, Sources { first: known.first, last: known.last })
+}
+
+pub fn reading_at(
+  points: [Point<Int>],
+  time: Int,
+  method: Method,
+  max_age: MaxAge?,
+) -> Reading<Int> {
+  known = known_of(points)
+  limit = max_age else 1000
+  reach = if method is :previous | :next { 0 } else { limit }
+  before = if_fresh(known.last_where(k => k.time <= time and k.last <= time + reach), time, limit)
+  after = if_fresh(known.first_where(k => k.time >= time and k.first >= time - reach), time, limit)
+  match method {
+    :previous => moved(before, time)
+    :next => moved(after, time)
+    :nearest => moved([before, after].filter_map(k => k).min_by(k => (k.time - time).abs()), time)
+  }
+}
+
+test "join agrees with the model" (entries: List<Entry>, times: List<Tick>, limit: Limit?) {
+  points = points_of(entries)
+  max_age: MaxAge? = limit
+  for method in [Method.previous, :next, :nearest] {
+    joined = join(times, time => time, Series.new(points), method, max_age)
+    expect joined.map(row => row.item) == times
+    expect joined.map(row => row.reading)
+      == times.map(time => reading_at(points, time, method, max_age))
+  }
+}
