@@ -12,7 +12,8 @@ must only panic explicitly
 pub type Sources = point.Sources
 pub type Reading<T: Owned> = point.Reading<T>
 pub type Point<T: Owned> = point.Point<T>
-pub type Method = lookup.Method
+pub type Method<T: Owned> = lookup.Method<T>
+pub type Position = lookup.Position
 pub type MaxAge = lookup.MaxAge
 
 // A value that was measured at `time`.
@@ -51,7 +52,7 @@ pub fn join<Item: Owned + Copy, T: Owned + Copy>(
   items: [Item],
   time_of: fn(Item) -> Int,
   series: Series<T>,
-  method: Method,
+  method: Method<T>,
   max_age: MaxAge?,
 ) -> List<Joined<Item, T>> {
   found = lookup.points_at_any(series.points, items.map(time_of), method, max_age)
@@ -61,4 +62,17 @@ pub fn join<Item: Owned + Copy, T: Owned + Copy>(
   }
 
   joined
+}
+
+// A straight line between two floats, to use as `:interpolate(linear)`.
+pub fn linear(before: F64, after: F64, position: Position) -> F64 {
+  fraction = position.fraction()
+  rise = after - before
+
+  // The first form keeps a flat line exactly flat. The second can't overflow.
+  if rise.is_finite() {
+    before + rise * fraction
+  } else {
+    before * (1.0 - fraction) + after * fraction
+  }
 }

@@ -1,17 +1,27 @@
 // Works out what a series has to say at given times. Joins, resampling and filling all use this.
-import ./point { Point, Reading }
+import ./point { Point, Reading, Sources }
 
 // The most that a value's age may be, in the same unit as the times.
 pub type MaxAge = Int where it >= 0
 
-// Which point supplies the value for a time. Only :previous never looks ahead.
-pub type Method = previous | next | nearest
+// How to get a value for a time. Only :previous never looks ahead. :interpolate holds a function
+// that's given the values on either side of the time, earlier first.
+pub type Method<T: Owned> = previous | next | nearest | interpolate(fn(T, T, Position) -> T)
+
+// The time to interpolate at, and the times of the points on either side of it.
+pub data Position { before: Int, time: Int, after: Int } where before < time < after
+
+// How far along the time is, from 0 at the earlier point to 1 at the later one.
+pub fn Position.fraction(self) -> F64 {
+  // The differences are taken first, since a float can't hold a time in nanoseconds exactly.
+  F64(u64(i128(@time) - i128(@before))) / F64(u64(i128(@after) - i128(@before)))
+}
 
 // One point for each of `times`. Both lists have to be in order of time.
 pub fn points_at<T: Owned + Copy>(
   points: [Point<T>],
   times: [Int],
-  method: Method,
+  method: Method<T>,
   max_age: MaxAge?,
 ) -> List<Point<T>> {
   limit = limit_of(max_age)
@@ -31,6 +41,11 @@ pub fn points_at<T: Owned + Copy>(
         carry(points, nearer(points, before[k], after[k], times[k]), times[k])
       })
     }
+    :interpolate(blend) => {
+      before = find_before(points, times, limit, limit)
+      after = find_after(points, times, limit, limit)
+      List.filled_by(times.size, k => interpolate(points, before[k], after[k], times[k], blend))
+    }
   }
 }
 
@@ -38,7 +53,7 @@ pub fn points_at<T: Owned + Copy>(
 pub fn points_at_any<T: Owned + Copy>(
   points: [Point<T>],
   times: [Int],
-  method: Method,
+  method: Method<T>,
   max_age: MaxAge?,
 ) -> List<Point<T>> {
   if times.is_sorted() { return points_at(points, times, method, max_age) }
@@ -118,4 +133,33 @@ fn carry<T: Owned + Copy>(points: [Point<T>], found: Size?, time: Int) -> Point<
   at = found else return Point { time, reading: :missing }
   source = points[at]
   if source.time == time { source } else { Point { time, reading: source.reading.as_fill() } }
+}
+
+// A point at the time itself is used as it is. Otherwise both sides are needed, so this never
+// extrapolates.
+fn interpolate<T: Owned + Copy>(
+  points: [Point<T>],
+  before: Size?,
+  after: Size?,
+  time: Int,
+  blend: fn(T, T, Position) -> T,
+) -> Point<T> {
+  if before is some(at) and points[at].time == time { return points[at] }
+  if after is some(at) and points[at].time == time { return points[at] }
+
+  (some(earlier), some(later)) = (before, after) else return Point { time, reading: :missing }
+  Point { time, reading: blend_points(points[earlier], points[later], time, blend) else :missing }
+}
+
+fn blend_points<T: Owned>(
+  earlier: Point<T>,
+  later: Point<T>,
+  time: Int,
+  blend: fn(T, T, Position) -> T,
+) -> Reading<T>? {
+  position = Position { before: earlier.time, time, after: later.time }
+  value = blend(try earlier.reading.value(), try later.reading.value(), position)
+  left = try earlier.reading.sources()
+  right = try later.reading.sources()
+  :filled(value, Sources { first: min(left.first, right.first), last: max(left.last, right.last) })
 }

@@ -1,5 +1,6 @@
 // A slow and obvious version of the package, which searches every point for every answer.
-import timealign { MaxAge, Method, Point, Reading, Series, Sources, join }
+import timealign { MaxAge, Method, Point, Position, Reading, Series, Sources, join }
+import ./helpers { all_methods }
 
 // There are few times, so that they often coincide.
 pub type Tick = Int where -12 <= it <= 12
@@ -11,12 +12,12 @@ pub type Entry = measured(Tick) | empty(Tick) | summary(Tick, Limit) | fill(Tick
 // used.
 pub fn points_of(entries: [Entry]) -> List<Point<Int>> {
   List.filled_by(entries.size, i => match entries[i] {
-    :measured(time) => Point { time, reading: :observed(i, time) }
+    :measured(time) => Point { time, reading: :observed(100 * i, time) }
     :empty(time) => Point { time, reading: :missing }
-    :summary(time, age) => Point { time, reading: :observed(i, time - age) }
+    :summary(time, age) => Point { time, reading: :observed(100 * i, time - age) }
     :fill(time, first, width) => Point {
       time,
-      reading: :filled(i, Sources { first, last: first + width }),
+      reading: :filled(100 * i, Sources { first, last: first + width }),
     }
   })
 }
@@ -56,7 +57,7 @@ fn moved(found: Known?, time: Int) -> Reading<Int> {
 pub fn reading_at(
   points: [Point<Int>],
   time: Int,
-  method: Method,
+  method: Method<Int>,
   max_age: MaxAge?,
 ) -> Reading<Int> {
   known = known_of(points)
@@ -68,13 +69,20 @@ pub fn reading_at(
     :previous => moved(before, time)
     :next => moved(after, time)
     :nearest => moved([before, after].filter_map(k => k).min_by(k => (k.time - time).abs()), time)
+    :interpolate(blend) => {
+      exact = [before, after].filter_map(k => k).filter(k => k.time == time)
+      if not exact.is_empty() { return moved(exact[0], time) }
+      (some(a), some(b)) = (before, after) else return :missing
+      value = blend(a.value, b.value, Position { before: a.time, time, after: b.time })
+      :filled(value, Sources { first: min(a.first, b.first), last: max(a.last, b.last) })
+    }
   }
 }
 
 test "join agrees with the model" (entries: List<Entry>, times: List<Tick>, limit: Limit?) {
   points = points_of(entries)
   max_age: MaxAge? = limit
-  for method in [Method.previous, :next, :nearest] {
+  for method in all_methods() {
     joined = join(times, time => time, Series.new(points), method, max_age)
     expect joined.map(row => row.item) == times
     expect joined.map(row => row.reading)

@@ -1,0 +1,46 @@
+import timealign { Position, Series, join, linear, observed }
+import ./helpers { at, between, point, series_of, straight }
+
+test "an interpolated value records both of its sources" {
+  series = series_of([(10, 0), (10, 100), (20, 200), (20, 900)])
+  expect at(series, 13, :interpolate(straight), none) == between(130, 10, 20)
+}
+
+test "an observation at the time is used as it is, and nothing is extrapolated" {
+  series = series_of([(10, 100), (20, 200)])
+  expect at(series, 20, :interpolate(straight), 0) == :observed(200, 20)
+  expect at(series, 9, :interpolate(straight), none) == :missing
+  expect at(series, 21, :interpolate(straight), none) == :missing
+}
+
+test "both ends have to be within the limit" {
+  series = series_of([(10, 100), (20, 200)])
+  expect at(series, 13, :interpolate(straight), 6) == :missing
+  expect at(series, 14, :interpolate(straight), 6) == between(140, 10, 20)
+  expect at(series, 17, :interpolate(straight), 6) == :missing
+}
+
+test "interpolating between fills keeps their original sources" {
+  series = Series.new([point(10, between(100, 0, 30)), point(20, between(200, 0, 30))])
+  expect at(series, 15, :interpolate(straight), 15) == between(150, 0, 30)
+  expect at(series, 15, :interpolate(straight), 14) == :missing
+}
+
+fn transition(before: Text, after: Text, _position: Position) -> Text { "{before} to {after}" }
+
+test "values of any type can be interpolated" {
+  vent = Series<Text>.new([observed(0, "shut"), observed(9, "open")])
+  expect join([4], time => time, vent, :interpolate(transition), none)[0].reading.value()
+    == "shut to open"
+}
+
+test "linear is exact on times in nanoseconds, and on a flat line" {
+  start = 1_800_000_000_000_000_001
+  expect linear(10.0, 20.0, Position { before: start, time: start + 1, after: start + 4 }) == 12.5
+  expect linear(0.1, 0.1, Position { before: 0, time: each(1..10), after: 10 }) == 0.1
+}
+
+test "linear doesn't overflow on the widest times and values" {
+  middle = Position { before: Int.min_value(), time: 0, after: Int.max_value() }
+  expect linear(-F64.max_value(), F64.max_value(), middle) == 0.0
+}
