@@ -4,6 +4,7 @@
 
 pub module
 
+import ./core/grid as grids
 import ./core/lookup
 import ./core/point
 
@@ -15,6 +16,8 @@ pub type Point<T: Owned> = point.Point<T>
 pub type Method<T: Owned> = lookup.Method<T>
 pub type Position = lookup.Position
 pub type MaxAge = lookup.MaxAge
+pub type Grid = grids.Grid
+pub type GridError = grids.GridError
 
 // A value that was measured at `time`.
 pub fn observed<T: Owned>(time: Int, take value: T) -> Point<T> {
@@ -41,6 +44,16 @@ fn is_in_order<T: Owned>(points: [Point<T>]) -> Bool {
   }
 
   true
+}
+
+// One point for each of the grid's times, which is missing if there's no value within `max_age`.
+pub fn Series.resample<T: Owned + Copy>(
+  self,
+  grid: Grid,
+  method: Method<T>,
+  max_age: MaxAge?,
+) -> Series<T> {
+  Series { points: lookup.points_at(@points, grid.times(), method, max_age) }
 }
 
 // An item, and what a series had for the item's time.

@@ -1,0 +1,45 @@
+// Evenly spaced times. A grid is chosen by the caller and never taken from the data, so that adding
+// a point can't move it.
+
+pub type Grid { pub readonly first: Int, pub readonly step: Int, pub readonly size: Size }
+  claim @step > 0 and @first + (@size - 1) * @step <= Int.max_value()
+
+pub type GridError = step_not_positive | too_many_times | past_largest_time
+
+GridError is Shown {
+  fn text(self) -> Text {
+    match self {
+      :step_not_positive => "a grid's step has to be at least 1"
+      :too_many_times => "the grid has more times than a list could hold"
+      :past_largest_time => "the grid would end after the largest Int"
+    }
+  }
+}
+
+// The times first, first + step and so on, up to and including `last` if a step lands on it. It's
+// empty if `last` is before `first`.
+pub fn Grid.new(first: Int, last: Int, step: Int) -> Grid fails GridError {
+  if step <= 0 { fail :step_not_positive }
+  if last < first { return Grid { first, step, size: 0 } }
+  size = Size.of((i128(last) - i128(first)) / i128(step) + 1) else fail :too_many_times
+  Grid { first, step, size }
+}
+
+// The multiples of `step` that end the intervals in which the times `first` to `last` fall, such as
+// whole hours. It's empty if `last` is before `first`.
+pub fn Grid.covering(first: Int, last: Int, step: Int) -> Grid fails GridError {
+  if step <= 0 { fail :step_not_positive }
+  if last < first { return Grid { first, step, size: 0 } }
+  Grid.new(round_up(first, step), round_up(last, step), step)
+}
+
+fn round_up(time: Int, step: Int) -> Int fails GridError {
+  require step > 0
+
+  past = time.floor_mod(step)
+  if past == 0 { time } else { time.checked_add(step - past) else fail :past_largest_time }
+}
+
+pub fn Grid.times(self) -> List<Int> {
+  List.filled_by(@size, k => Int(i128(@first) + i128(k) * i128(@step)))
+}
