@@ -56,6 +56,23 @@ pub fn Series.resample<T: Owned + Copy>(
   Series { points: lookup.points_at(@points, grid.times(), method, max_age) }
 }
 
+// Gives each missing point a value, if there's one within `max_age`, and leaves the others alone.
+pub fn Series.fill<T: Owned + Copy>(self, method: Method<T>, max_age: MaxAge?) -> Series<T> {
+  found = lookup.points_at(@points, @points.map(each => each.time), method, max_age)
+
+  // A gap is marked as filled even if an observation shares its time, or an aggregate would count
+  // that observation twice.
+  points = List.filled_by(@points.size, k => {
+    if @points[k].reading is :missing {
+      Point { time: @points[k].time, reading: found[k].reading.as_fill() }
+    } else {
+      @points[k]
+    }
+  })
+
+  Series { points }
+}
+
 // An item, and what a series had for the item's time.
 pub data Joined<Item: Owned, T: Owned> { item: Item, reading: Reading<T> }
 
