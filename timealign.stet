@@ -5,6 +5,7 @@
 pub module
 
 import ./core/grid as grids
+import ./core/intervals
 import ./core/lookup
 import ./core/point
 
@@ -71,6 +72,17 @@ pub fn Series.fill<T: Owned + Copy>(self, method: Method<T>, max_age: MaxAge?) -
   })
 
   Series { points }
+}
+
+// One point for each time t of the grid, which summarizes the observations after t - step and up to
+// and including t. `summarize` gets their values and their times, in order, and never gets none: an
+// interval without observations is missing. A summary is as old as its newest observation.
+pub fn Series.aggregate<T: Owned + Copy, R: Owned, E>(
+  self,
+  grid: Grid,
+  summarize: fn(values: [T], times: [Int]) -> R fails E,
+) -> Series<R> fails E {
+  Series { points: intervals.aggregate(@points, grid, summarize) }
 }
 
 // An item, and what a series had for the item's time.
