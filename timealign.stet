@@ -8,6 +8,7 @@ import ./core/grid as grids
 import ./core/intervals
 import ./core/lookup
 import ./core/point
+import ./core/rules
 
 must only panic explicitly
 
@@ -30,10 +31,13 @@ pub fn gap<T: Owned>(time: Int) -> Point<T> { Point { time, reading: :missing } 
 
 // Points in order of time. Several may have the same time.
 pub type Series<T: Owned> { pub readonly points: List<Point<T>> }
+  claim rules.in_order(@points)
 
 // Sorts the points by time, if they need it. Those with equal times are all kept, in the order
 // given.
 pub fn Series.new(take points: List<Point<T>>) -> Series<T> {
+  claim keeps_ties(result.points, old points, (a, b) => a.time < b.time)
+
   var ordered = points
   if not is_in_order(ordered) { ordered.sort_by_int(each => each.time) }
   Series { points: ordered }
@@ -54,11 +58,30 @@ pub fn Series.resample<T: Owned + Copy>(
   method: Method<T>,
   max_age: MaxAge?,
 ) -> Series<T> {
+  claim result.points.size == grid.size
+  claim every k, each in result.points {
+    each.time == grid.first + k * grid.step
+      and identical(each.reading, rules.reading_at(@points, each.time, method, max_age))
+  }
+
   Series { points: lookup.points_at(@points, grid.times(), method, max_age) }
 }
 
 // Gives each missing point a value, if there's one within `max_age`, and leaves the others alone.
 pub fn Series.fill<T: Owned + Copy>(self, method: Method<T>, max_age: MaxAge?) -> Series<T> {
+  claim result.points.size == @points.size
+  claim every k, each in @points {
+    if each.reading is :missing {
+      result.points[k].time == each.time
+        and identical(
+          result.points[k].reading,
+          rules.marked_filled(rules.reading_at(@points, each.time, method, max_age)),
+        )
+    } else {
+      identical(result.points[k], each)
+    }
+  }
+
   found = lookup.points_at(@points, @points.map(each => each.time), method, max_age)
 
   // A gap is marked as filled even if an observation shares its time, or an aggregate would count
@@ -97,6 +120,15 @@ pub fn join<Item: Owned + Copy, T: Owned + Copy>(
   method: Method<T>,
   max_age: MaxAge?,
 ) -> List<Joined<Item, T>> {
+  claim result.size == items.size
+  claim every k, item in items {
+    identical(result[k].item, item)
+      and identical(
+        result[k].reading,
+        rules.reading_at(series.points, time_of(item), method, max_age),
+      )
+  }
+
   found = lookup.points_at_any(series.points, items.map(time_of), method, max_age)
   var joined = List<Joined<Item, T>>()
   for k, each in take found {

@@ -19,6 +19,12 @@ GridError is Shown {
 // The times first, first + step and so on, up to and including `last` if a step lands on it. It's
 // empty if `last` is before `first`.
 pub fn Grid.new(first: Int, last: Int, step: Int) -> Grid fails GridError {
+  claim fails == (step <= 0 or (last - first) / step >= 1 << 56)
+  claim if succeeds { result.first == first and result.step == step }
+  claim if succeeds {
+    every k: Size { (k < result.size) == (first + k * step <= last) }
+  }
+
   if step <= 0 { fail :step_not_positive }
   if last < first { return Grid { first, step, size: 0 } }
   size = Size.of((i128(last) - i128(first)) / i128(step) + 1) else fail :too_many_times
@@ -41,5 +47,10 @@ fn round_up(time: Int, step: Int) -> Int fails GridError {
 }
 
 pub fn Grid.times(self) -> List<Int> {
+  claim result.size == @size and every k in 0..@size { result[k] == @first + k * @step }
+  claim every j in 0..@size {
+    every i in 0..j { result[i] < result[j] }
+  }
+
   List.filled_by(@size, k => Int(i128(@first) + i128(k) * i128(@step)))
 }

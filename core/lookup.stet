@@ -1,5 +1,6 @@
 // Works out what a series has to say at given times. Joins, resampling and filling all use this.
 import ./point { Point, Reading, Sources }
+import ./rules
 
 // The most that a value's age may be, in the same unit as the times.
 pub type MaxAge = Int where it >= 0
@@ -24,27 +25,37 @@ pub fn points_at<T: Owned + Copy>(
   method: Method<T>,
   max_age: MaxAge?,
 ) -> List<Point<T>> {
+  proved require rules.ascending(times)
+  claim result.size == times.size
+  claim every k in 0..times.size {
+    result[k].time == times[k]
+      and identical(result[k].reading, rules.reading_at(points, times[k], method, max_age))
+  }
+
   limit = limit_of(max_age)
   match method {
     :previous => {
       before = find_before(points, times, 0, limit)
-      List.filled_by(times.size, k => carry(points, before[k], times[k]))
+      List.filled_by(times.size, k => carry(pick(points, before[k]), times[k]))
     }
     :next => {
       after = find_after(points, times, 0, limit)
-      List.filled_by(times.size, k => carry(points, after[k], times[k]))
+      List.filled_by(times.size, k => carry(pick(points, after[k]), times[k]))
     }
     :nearest => {
       before = find_before(points, times, limit, limit)
       after = find_after(points, times, limit, limit)
       List.filled_by(times.size, k => {
-        carry(points, nearer(points, before[k], after[k], times[k]), times[k])
+        nearest(pick(points, before[k]), pick(points, after[k]), times[k])
       })
     }
     :interpolate(blend) => {
       before = find_before(points, times, limit, limit)
       after = find_after(points, times, limit, limit)
-      List.filled_by(times.size, k => interpolate(points, before[k], after[k], times[k], blend))
+      List.filled_by(
+        times.size,
+        k => interpolate(pick(points, before[k]), pick(points, after[k]), times[k], blend),
+      )
     }
   }
 }
@@ -56,14 +67,19 @@ pub fn points_at_any<T: Owned + Copy>(
   method: Method<T>,
   max_age: MaxAge?,
 ) -> List<Point<T>> {
+  claim result.size == times.size
+  claim every k in 0..times.size {
+    identical(result[k].reading, rules.reading_at(points, times[k], method, max_age))
+  }
+
   if times.is_sorted() { return points_at(points, times, method, max_age) }
 
-  var order = List.filled_by(times.size, k => k)
-  order.sort_by_int(k => times[k])
-  found = points_at(points, order.map(k => times[k]), method, max_age)
+  var order = List.filled_by(times.size, k => (times[k], k))
+  order.sort_by_int(((time, _)) => time)
+  found = points_at(points, order.map(((time, _)) => time), method, max_age)
 
   var rank = List.filled(times.size, 0)
-  for place, k in order { rank[k] = place }
+  for place, (_, k) in order { rank[k] = place }
   rank.map(place => found[place])
 }
 
@@ -80,12 +96,28 @@ fn find_before<T: Owned>(
   reach: i128,
   limit: i128,
 ) -> List<Size?> {
+  proved require rules.ascending(times)
+  claim result.size == times.size
+  claim every k in 0..times.size { result[k] == rules.before(points, times[k], reach, limit) }
+
   var found = List<Size?>.filled(times.size, none), end = points.size
 
   // This goes backward because a point that's ruled out for one time is then ruled out for all that
   // are left, so no point is passed twice.
   for k in reverse 0..times.size {
-    while end > 0 and not can_precede(points[end - 1], times[k], reach) { end -= 1 }
+    invariant found.size == times.size and 0 <= end <= points.size
+    invariant every j in 0..k { found[j] is none }
+    invariant every j in k..times.size { found[j] == rules.before(points, times[j], reach, limit) }
+    invariant if k > 0 {
+      every i in end..points.size { not rules.precedes(points[i], times[k - 1], reach) }
+    }
+
+    while end > 0 and not can_precede(points[end - 1], times[k], reach) {
+      invariant every i in end..points.size { not rules.precedes(points[i], times[k], reach) }
+
+      end -= 1
+    }
+
     if end > 0 and is_fresh(points[end - 1], times[k], limit) { found[k] = end - 1 }
   }
 
@@ -94,9 +126,25 @@ fn find_before<T: Owned>(
 
 // The mirror image of find_before.
 fn find_after<T: Owned>(points: [Point<T>], times: [Int], reach: i128, limit: i128) -> List<Size?> {
+  proved require rules.ascending(times)
+  claim result.size == times.size
+  claim every k in 0..times.size { result[k] == rules.after(points, times[k], reach, limit) }
+
   var found = List<Size?>.filled(times.size, none), start = 0
   for k in 0..times.size {
-    while start < points.size and not can_follow(points[start], times[k], reach) { start += 1 }
+    invariant found.size == times.size and 0 <= start <= points.size
+    invariant every j in k..times.size { found[j] is none }
+    invariant every j in 0..k { found[j] == rules.after(points, times[j], reach, limit) }
+    invariant if k < times.size {
+      every i in 0..start { not rules.follows(points[i], times[k], reach) }
+    }
+
+    while start < points.size and not can_follow(points[start], times[k], reach) {
+      invariant every i in 0..start { not rules.follows(points[i], times[k], reach) }
+
+      start += 1
+    }
+
     if start < points.size and is_fresh(points[start], times[k], limit) { found[k] = start }
   }
 
@@ -119,47 +167,58 @@ fn is_fresh<T: Owned>(point: Point<T>, time: Int, limit: i128) -> Bool {
   point.reading.sources() is some(sources) and sources.age_at(time) <= limit
 }
 
+fn pick<T: Owned>(points: [Point<T>], found: Size?) -> read Point<T>? {
+  proved require if found is some(at) { at < points.size }
+
+  points[try found]
+}
+
 // A tie goes to the earlier point, since that one was already known.
-fn nearer<T: Owned>(points: [Point<T>], before: Size?, after: Size?, time: Int) -> Size? {
-  earlier = before else return after
-  later = after else return before
-  behind = i128(time) - i128(points[earlier].time)
-  ahead = i128(points[later].time) - i128(time)
-  if behind <= ahead { earlier } else { later }
+fn nearest<T: Owned + Copy>(before: read Point<T>?, after: read Point<T>?, time: Int) -> Point<T> {
+  earlier = before else return carry(after, time)
+  later = after else return carry(before, time)
+  behind = i128(time) - i128(earlier.time)
+  ahead = i128(later.time) - i128(time)
+  carry(if behind <= ahead { before } else { after }, time)
 }
 
 // Moves the value of the point that was found to `time`.
-fn carry<T: Owned + Copy>(points: [Point<T>], found: Size?, time: Int) -> Point<T> {
-  at = found else return Point { time, reading: :missing }
-  source = points[at]
+fn carry<T: Owned + Copy>(found: read Point<T>?, time: Int) -> Point<T> {
+  source = found else return Point { time, reading: :missing }
   if source.time == time { source } else { Point { time, reading: source.reading.as_fill() } }
 }
 
 // A point at the time itself is used as it is. Otherwise both sides are needed, so this never
 // extrapolates.
 fn interpolate<T: Owned + Copy>(
-  points: [Point<T>],
-  before: Size?,
-  after: Size?,
+  before: read Point<T>?,
+  after: read Point<T>?,
   time: Int,
   blend: fn(T, T, Position) -> T,
 ) -> Point<T> {
-  if before is some(at) and points[at].time == time { return points[at] }
-  if after is some(at) and points[at].time == time { return points[at] }
+  if before is some(earlier) and after is some(later) and earlier.time < time < later.time {
+    position = Position { before: earlier.time, time, after: later.time }
+    return Point {
+      time,
+      reading: blend_readings(earlier.reading, later.reading, position, blend) else :missing,
+    }
+  }
 
-  (some(earlier), some(later)) = (before, after) else return Point { time, reading: :missing }
-  Point { time, reading: blend_points(points[earlier], points[later], time, blend) else :missing }
+  if before is some(earlier) and earlier.time == time { return earlier }
+  if after is some(later) and later.time == time { return later }
+  Point { time, reading: :missing }
 }
 
-fn blend_points<T: Owned>(
-  earlier: Point<T>,
-  later: Point<T>,
-  time: Int,
+fn blend_readings<T: Owned>(
+  earlier: Reading<T>,
+  later: Reading<T>,
+  position: Position,
   blend: fn(T, T, Position) -> T,
 ) -> Reading<T>? {
-  position = Position { before: earlier.time, time, after: later.time }
-  value = blend(try earlier.reading.value(), try later.reading.value(), position)
-  left = try earlier.reading.sources()
-  right = try later.reading.sources()
+  claim result is none or result is some(:filled(_, _))
+
+  value = blend(try earlier.value(), try later.value(), position)
+  left = try earlier.sources()
+  right = try later.sources()
   :filled(value, Sources { first: min(left.first, right.first), last: max(left.last, right.last) })
 }

@@ -1,0 +1,118 @@
+// The right answer to a lookup, written to be read and never run. The claims compare the real code
+// with this, so it calls none of that code.
+import ./lookup { Method, Position }
+import ./point { Point, Reading, Sources }
+
+pub spec fn in_order<T: Owned>(points: [Point<T>]) -> Bool {
+  every j in 0..points.size {
+    every i in 0..j { points[i].time <= points[j].time }
+  }
+}
+
+pub spec fn ascending(times: [Int]) -> Bool {
+  every j in 0..times.size {
+    every i in 0..j { times[i] <= times[j] }
+  }
+}
+
+// Whether there's a value, and all that it came from was observed at or after `earliest`.
+pub spec fn comes_since<T: Owned>(reading: Reading<T>, earliest: Int) -> Bool {
+  match reading {
+    :observed(_, at) => at >= earliest
+    :filled(_, sources) => sources.first >= earliest
+    :missing => false
+  }
+}
+
+// Whether there's a value, and all that it came from was observed at or before `latest`.
+pub spec fn comes_by<T: Owned>(reading: Reading<T>, latest: Int) -> Bool {
+  match reading {
+    :observed(_, at) => at <= latest
+    :filled(_, sources) => sources.last <= latest
+    :missing => false
+  }
+}
+
+pub spec fn is_within<T: Owned>(reading: Reading<T>, time: Int, limit: Int) -> Bool {
+  comes_since(reading, time - limit) and comes_by(reading, time + limit)
+}
+
+pub spec fn precedes<T: Owned>(point: Point<T>, time: Int, reach: Int) -> Bool {
+  point.time <= time and comes_by(point.reading, time + reach)
+}
+
+pub spec fn follows<T: Owned>(point: Point<T>, time: Int, reach: Int) -> Bool {
+  point.time >= time and comes_since(point.reading, time - reach)
+}
+
+pub spec fn before<T: Owned>(points: [Point<T>], time: Int, reach: Int, limit: Int) -> Int? {
+  at = try points.find_last_where(point => precedes(point, time, reach))
+  if is_within(points[at].reading, time, limit) { at } else { none }
+}
+
+pub spec fn after<T: Owned>(points: [Point<T>], time: Int, reach: Int, limit: Int) -> Int? {
+  at = try points.find_where(point => follows(point, time, reach))
+  if is_within(points[at].reading, time, limit) { at } else { none }
+}
+
+pub spec fn marked_filled<T: Owned + Copy>(reading: Reading<T>) -> Reading<T> {
+  match reading {
+    :observed(value, at) => :filled(value, Sources { first: at, last: at })
+    else => reading
+  }
+}
+
+pub spec fn moved<T: Owned + Copy>(point: Point<T>, time: Int) -> Reading<T> {
+  if point.time == time { point.reading } else { marked_filled(point.reading) }
+}
+
+pub spec fn blended<T: Owned + Copy>(
+  earlier: Point<T>,
+  later: Point<T>,
+  time: Int,
+  blend: fn(T, T, Position) -> T,
+) -> Reading<T> {
+  if earlier.time >= time { return earlier.reading }
+  if later.time <= time { return later.reading }
+  :filled(a, left) = marked_filled(earlier.reading) else return :missing
+  :filled(b, right) = marked_filled(later.reading) else return :missing
+  value = blend(a, b, Position { before: earlier.time, time, after: later.time })
+  :filled(value, Sources { first: min(left.first, right.first), last: max(left.last, right.last) })
+}
+
+pub spec fn reading_at<T: Owned + Copy>(
+  points: [Point<T>],
+  time: Int,
+  method: Method<T>,
+  max_age: Int?,
+) -> Reading<T> {
+  limit = max_age else (1 << 64)
+  sides = (before(points, time, limit, limit), after(points, time, limit, limit))
+  match method {
+    :previous => if before(points, time, 0, limit) is some(i) {
+      moved(points[i], time)
+    } else {
+      :missing
+    }
+    :next => if after(points, time, 0, limit) is some(j) {
+      moved(points[j], time)
+    } else {
+      :missing
+    }
+    :nearest => match sides {
+      (some(i), some(j)) =>
+        moved(points[if points[j].time - time < time - points[i].time { j } else { i }], time)
+      (some(i), none) | (none, some(i)) => moved(points[i], time)
+      (none, none) => :missing
+    }
+    :interpolate(blend) => match sides {
+      (some(i), some(j)) => blended(points[i], points[j], time, blend)
+      (some(i), none) | (none, some(i)) => if points[i].time == time {
+        points[i].reading
+      } else {
+        :missing
+      }
+      (none, none) => :missing
+    }
+  }
+}
