@@ -1,0 +1,115 @@
+// The harms that must never happen, proved of the package's real calls. This file has no
+// "pub module" line, so users can't import it.
+import ./core/rules
+import ./timealign { Grid, MaxAge, Method, Point, Reading, Series, join }
+
+// The two series share their first `shared` points, and everything else in them is after `now`.
+spec fn differ_only_later(a: Series<Int>, b: Series<Int>, shared: Size, now: Int) -> Bool {
+  shared <= a.points.size
+    and shared <= b.points.size
+    and (every i in 0..shared { a.points[i] == b.points[i] })
+    and (every i in shared..a.points.size { a.points[i].time > now })
+    and (every i in shared..b.points.size { b.points[i].time > now })
+}
+
+pub proof fn previous_ignores_the_future(
+  a: Series<Int>,
+  b: Series<Int>,
+  shared: Size,
+  now: Int,
+  max_age: MaxAge?,
+  times: [Int],
+  grid: Grid,
+) {
+  require differ_only_later(a, b, shared, now)
+
+  claim every k, time in times {
+    if time <= now {
+      join(times, each => each, a, :previous, max_age)[k].reading
+        == join(times, each => each, b, :previous, max_age)[k].reading
+    }
+  }
+
+  claim if a.resample(grid, :previous, max_age) returns left {
+    if b.resample(grid, :previous, max_age) returns right {
+      every k, each in left.points {
+        if each.time <= now { each == right.points[k] }
+      }
+    }
+  }
+
+  claim every k in 0..shared {
+    if a.points[k].time <= now {
+      a.fill(:previous, max_age).points[k] == b.fill(:previous, max_age).points[k]
+    }
+  }
+
+  prove every time: Int {
+    if time <= now {
+      rules.reading_at(a.points, time, :previous, max_age)
+        == rules.reading_at(b.points, time, :previous, max_age)
+    }
+  }
+}
+
+// What any reading that's given for `time` has to be, whatever the method.
+spec fn is_honest(
+  reading: Reading<Int>,
+  time: Int,
+  points: [Point<Int>],
+  method: Method<Int>,
+  max_age: MaxAge?,
+) -> Bool {
+  sources = reading.sources() else return true
+
+  // It isn't too old, and looking backward doesn't give what was observed later.
+  is_fresh = if max_age is some(limit) {
+    time - limit <= sources.first and sources.last <= time + limit
+  } else {
+    true
+  }
+
+  is_known = method is not :previous or sources.last <= time
+
+  // Its sources come from the input's, so no call can restart the clock.
+  is_traced = (any each in points { each.reading.sources()?.first == sources.first })
+    and (any each in points { each.reading.sources()?.last == sources.last })
+
+  // It's only called observed if the input has that observation at that time.
+  is_marked = reading is :filled(_, _)
+    or (any each in points { each.time == time and each.reading == reading })
+
+  is_fresh and is_known and is_traced and is_marked
+}
+
+pub proof fn results_are_honest(
+  series: Series<Int>,
+  method: Method<Int>,
+  max_age: MaxAge?,
+  times: [Int],
+  grid: Grid,
+) {
+  claim every row in join(times, each => each, series, method, max_age) {
+    is_honest(row.reading, row.item, series.points, method, max_age)
+  }
+
+  claim if series.resample(grid, method, max_age) returns regular {
+    every each in regular.points {
+      is_honest(each.reading, each.time, series.points, method, max_age)
+    }
+  }
+
+  claim every k, each in series.fill(method, max_age).points {
+    each == series.points[k] or is_honest(each.reading, each.time, series.points, method, max_age)
+  }
+
+  prove every time: Int {
+    is_honest(
+      rules.reading_at(series.points, time, method, max_age),
+      time,
+      series.points,
+      method,
+      max_age,
+    )
+  }
+}
