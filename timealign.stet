@@ -105,6 +105,28 @@ pub fn Series.aggregate<T: Owned + Copy, R: Owned, E>(
   grid: Grid,
   summarize: fn(values: [T], times: [Int]) -> R fails E,
 ) -> Series<R> fails E {
+  claim if succeeds { result.points.size == grid.size }
+  claim if succeeds {
+    every k, each in result.points {
+      each.time == grid.first + k * grid.step
+        and rules.marks_summary(
+          each.reading,
+          rules.inside(@points, each.time - grid.step, each.time),
+        )
+    }
+  }
+
+  claim if succeeds {
+    every each in result.points {
+      inside = rules.inside(@points, each.time - grid.step, each.time)
+      if each.reading is :observed(summary, _) {
+        if summarize(rules.values_of(inside), rules.times_of(inside)) returns expected {
+          identical(summary, expected)
+        }
+      }
+    }
+  }
+
   Series { points: intervals.aggregate(@points, grid, summarize) }
 }
 

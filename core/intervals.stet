@@ -1,43 +1,140 @@
 // Summarizes the observations in each interval of a grid.
 import ./grid { Grid }
-import ./point { Point }
+import ./point { Point, Reading }
+import ./rules
 
 // One point for each time t of the grid, from the observations stamped after t - step and up to t.
-// The points have to be in order of time.
 pub fn aggregate<T: Owned + Copy, R: Owned, E>(
   points: [Point<T>],
   grid: Grid,
   summarize: fn([T], [Int]) -> R fails E,
 ) -> List<Point<R>> fails E {
-  var summaries = List<Point<R>>(), values = List<T>(), times = List<Int>(), next = 0
-  while next < points.size and i128(points[next].time) <= i128(grid.first) - i128(grid.step) {
-    next += 1
+  proved require rules.in_order(points)
+  claim if succeeds { result.size == grid.size }
+  claim if succeeds {
+    every k, each in result {
+      each.time == grid.first + k * grid.step
+        and rules.marks_summary(
+          each.reading,
+          rules.inside(points, each.time - grid.step, each.time),
+        )
+    }
   }
 
-  for end in grid.times() {
-    values.clear()
-    times.clear()
-    var newest = Int.min_value()
-    while next < points.size and points[next].time <= end {
-      // Fills are left out, since the summary will be marked as observed.
-      if points[next].reading is :observed(value, at) {
-        values.push(value)
-        times.push(points[next].time)
-        newest = max(newest, at)
+  claim if succeeds {
+    every each in result {
+      inside = rules.inside(points, each.time - grid.step, each.time)
+      if each.reading is :observed(summary, _) {
+        if summarize(rules.values_of(inside), rules.times_of(inside)) returns expected {
+          identical(summary, expected)
+        }
       }
+    }
+  }
 
-      next += 1
+  var summaries = List<Point<R>>(), values = List<T>(), times = List<Int>()
+  var start = skip_through(points, 0, i128(grid.first) - i128(grid.step))
+  for k, end in grid.times() {
+    invariant summaries.size == k and 0 <= start <= points.size
+    invariant every i in 0..points.size {
+      (i < start) == (points[i].time <= grid.first + (k - 1) * grid.step)
     }
 
-    summaries.push(Point {
-      time: end,
-      reading: if values.is_empty() {
-        :missing
-      } else {
-        :observed(summarize(values, times), newest)
-      },
-    })
+    invariant every j, each in summaries {
+      each.time == grid.first + j * grid.step
+        and rules.marks_summary(
+          each.reading,
+          rules.inside(points, each.time - grid.step, each.time),
+        )
+    }
+
+    invariant every each in summaries {
+      inside = rules.inside(points, each.time - grid.step, each.time)
+      if each.reading is :observed(summary, _) {
+        if summarize(rules.values_of(inside), rules.times_of(inside)) returns expected {
+          identical(summary, expected)
+        }
+      }
+    }
+
+    stop = skip_through(points, start, i128(end))
+    proof only_the_slice_is_inside(points, start, stop, end - grid.step, end)
+    newest = collect(points[start..stop], edit values, edit times)
+    reading: Reading<R> = if newest is some(at) {
+      :observed(summarize(values, times), at)
+    } else {
+      :missing
+    }
+
+    summaries.push(Point { time: end, reading })
+    start = stop
   }
 
   summaries
+}
+
+// The position of the first point from `start` on that's later than `time`.
+fn skip_through<T: Owned>(points: [Point<T>], start: Size, time: i128) -> Size {
+  proved require start <= points.size
+  claim start <= result <= points.size
+  claim every i in start..result { points[i].time <= time }
+  claim result == points.size or points[result].time > time
+
+  var at = start
+  while at < points.size and i128(points[at].time) <= time { at += 1 }
+  at
+}
+
+// Replaces the two lists with the points' observations, and returns when the newest was made. Fills
+// are left out, since the summary will be marked as observed.
+fn collect<T: Owned + Copy>(
+  points: [Point<T>],
+  edit values: List<T>,
+  edit times: List<Int>,
+) -> Int? {
+  spec kept = observations(points)
+  claim identical(values, rules.values_of(kept)) and times == rules.times_of(kept)
+  claim rules.is_newest(result, kept)
+
+  values.clear()
+  times.clear()
+  var newest: Int? = none
+  for done, point in points {
+    spec so_far = observations(points[..done])
+
+    invariant identical(values, rules.values_of(so_far)) and times == rules.times_of(so_far)
+    invariant rules.is_newest(newest, so_far)
+
+    if point.reading is :observed(value, at) {
+      values.push(value)
+      times.push(point.time)
+      newest = max(newest else at, at)
+    }
+  }
+
+  newest
+}
+
+spec fn observations<T: Owned + Copy>(points: [Point<T>]) -> [Point<T>] {
+  points.filter(point => point.reading is :observed(_, _))
+}
+
+proof fn only_the_slice_is_inside<T: Owned + Copy>(
+  points: [Point<T>],
+  start: Int,
+  stop: Int,
+  from_time: Int,
+  to_time: Int,
+) {
+  require 0 <= start <= stop <= points.size
+  require every i in 0..points.size {
+    (start <= i < stop) == (from_time < points[i].time <= to_time)
+  }
+
+  claim identical(rules.inside(points, from_time, to_time), observations(points[start..stop]))
+
+  if points.size > 0 {
+    last = points.size - 1
+    only_the_slice_is_inside(points[..last], min(start, last), min(stop, last), from_time, to_time)
+  }
 }

@@ -116,3 +116,37 @@ pub spec fn reading_at<T: Owned + Copy>(
     }
   }
 }
+
+// The observations that are stamped after `start` and up to `end`, in order.
+pub spec fn inside<T: Owned + Copy>(points: [Point<T>], start: Int, end: Int) -> [Point<T>] {
+  points.filter(point => start < point.time <= end and point.reading is :observed(_, _))
+}
+
+pub spec fn values_of<T: Owned + Copy>(points: [Point<T>]) -> [T] {
+  claim result.size <= points.size
+
+  last = points.last() else return []
+  earlier = values_of(points[..points.size - 1])
+  if last.reading is :observed(value, _) { earlier + [value] } else { earlier }
+}
+
+pub spec fn times_of<T: Owned>(points: [Point<T>]) -> [Int] { points.map(point => point.time) }
+
+// When the newest of these observations was made, or none if there are none.
+pub spec fn is_newest<T: Owned>(newest: Int?, observations: [Point<T>]) -> Bool {
+  at = newest else return observations.size == 0
+  (every point in observations { comes_by(point.reading, at) })
+    and (any point in observations { comes_since(point.reading, at) })
+}
+
+// Whether a summary of these observations is marked as it should be.
+pub spec fn marks_summary<T: Owned, R: Owned>(
+  reading: Reading<R>,
+  observations: [Point<T>],
+) -> Bool {
+  match reading {
+    :observed(_, at) => is_newest(at, observations)
+    :filled(_, _) => false
+    :missing => is_newest(none, observations)
+  }
+}
