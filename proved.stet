@@ -52,6 +52,46 @@ pub proof fn previous_ignores_the_future(
   }
 }
 
+// Stands for any summary, since it keeps all that it's given.
+fn keep_all(values: [Int], times: [Int]) -> (List<Int>, List<Int>) { (copy values, copy times) }
+
+pub proof fn aggregates_ignore_the_future(
+  a: Series<Int>,
+  b: Series<Int>,
+  shared: Size,
+  now: Int,
+  grid: Grid,
+) {
+  require differ_only_later(a, b, shared, now)
+
+  claim if a.aggregate(grid, keep_all) returns left {
+    if b.aggregate(grid, keep_all) returns right {
+      every k, each in left.points {
+        if each.time <= now { each == right.points[k] }
+      }
+    }
+  }
+
+  prove every end: Int {
+    if end <= now {
+      rules.inside(a.points, end - grid.step, end) == rules.inside(b.points, end - grid.step, end)
+    }
+  } by {
+    later_points_are_outside(a.points, shared, end - grid.step, end)
+    later_points_are_outside(b.points, shared, end - grid.step, end)
+    prove a.points[..shared] == b.points[..shared]
+  }
+}
+
+proof fn later_points_are_outside(points: [Point<Int>], shared: Size, start: Int, end: Int) {
+  require shared <= points.size, every i in shared..points.size { points[i].time > end }
+  claim rules.inside(points, start, end) == rules.inside(points[..shared], start, end)
+
+  if points.size > shared {
+    later_points_are_outside(points[..points.size - 1], shared, start, end)
+  }
+}
+
 // What any reading that's given for `time` has to be, whatever the method.
 spec fn is_honest(
   reading: Reading<Int>,

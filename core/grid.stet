@@ -21,6 +21,7 @@ GridError is Shown {
 pub fn Grid.new(first: Int, last: Int, step: Int) -> Grid fails GridError {
   claim fails == (step <= 0 or (last - first) / step >= 1 << 56)
   claim if succeeds { result.first == first and result.step == step }
+  claim if succeeds and first <= last { result.size == (last - first) / step + 1 }
   claim if succeeds {
     every k: Size { (k < result.size) == (first + k * step <= last) }
   }
@@ -34,13 +35,29 @@ pub fn Grid.new(first: Int, last: Int, step: Int) -> Grid fails GridError {
 // The multiples of `step` that end the intervals in which the times `first` to `last` fall, such as
 // whole hours. It's empty if `last` is before `first`.
 pub fn Grid.covering(first: Int, last: Int, step: Int) -> Grid fails GridError {
+  claim if succeeds { result.step == step and (result.size == 0) == (last < first) }
+  claim if succeeds and first <= last {
+    end = result.first + (result.size - 1) * step
+    result.first % step == 0
+      and result.first - step < first <= result.first
+      and end - step < last <= end
+  }
+
   if step <= 0 { fail :step_not_positive }
   if last < first { return Grid { first, step, size: 0 } }
-  Grid.new(round_up(first, step), round_up(last, step), step)
+  start = round_up(first, step)
+  end = round_up(last, step)
+  spec steps = end / step - start / step
+  prove start + steps * step == end
+  prove steps >= 0
+  grid = Grid.new(start, end, step)
+  prove grid.size == steps + 1
+  grid
 }
 
 fn round_up(time: Int, step: Int) -> Int fails GridError {
   require step > 0
+  claim if succeeds { result % step == 0 and result - step < time <= result }
 
   past = time.floor_mod(step)
   if past == 0 { time } else { time.checked_add(step - past) else fail :past_largest_time }
