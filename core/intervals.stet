@@ -1,6 +1,6 @@
 // Summarizes the observations in each interval of a grid.
 import ./grid { Grid }
-import ./point { Point, Reading }
+import ./point { Point }
 import ./rules
 
 // One point for each time t of the grid, from the observations stamped after t - step and up to t.
@@ -60,17 +60,24 @@ pub fn aggregate<T: Owned + Copy, R: Owned, E>(
     stop = skip_through(points, start, i128(end))
     proof only_the_slice_is_inside(points, start, stop, end - grid.step, end)
     newest = collect(points[start..stop], edit values, edit times)
-    reading: Reading<R> = if newest is some(at) {
-      :observed(summarize(values, times), at)
-    } else {
-      :missing
-    }
+    summaries.push(
+      if newest is some(at) {
+        stamp(summarize(values, times), at, end)
+      } else {
+        Point { time: end, reading: :missing }
+      }
+    )
 
-    summaries.push(Point { time: end, reading })
     start = stop
   }
 
   summaries
+}
+
+fn stamp<R: Owned>(take summary: R, newest: Int, end: Int) -> Point<R> {
+  proved require newest <= end
+
+  Point { time: end, reading: :observed(summary, newest) }
 }
 
 // The position of the first point from `start` on that's later than `time`.

@@ -1,4 +1,5 @@
 // Works out what a series has to say at given times. Joins, resampling and filling all use this.
+import cost
 import ./point { Point, Reading, Sources }
 import ./rules
 
@@ -99,6 +100,7 @@ fn find_before<T: Owned>(
   proved require rules.ascending(times)
   claim result.size == times.size
   claim every k in 0..times.size { result[k] == rules.before(points, times[k], reach, limit) }
+  claim cost.steps() <= 4 * (points.size + times.size + 1)
 
   var found = List<Size?>.filled(times.size, none), end = points.size
 
@@ -129,6 +131,7 @@ fn find_after<T: Owned>(points: [Point<T>], times: [Int], reach: i128, limit: i1
   proved require rules.ascending(times)
   claim result.size == times.size
   claim every k in 0..times.size { result[k] == rules.after(points, times[k], reach, limit) }
+  claim cost.steps() <= 4 * (points.size + times.size + 1)
 
   var found = List<Size?>.filled(times.size, none), start = 0
   for k in 0..times.size {
