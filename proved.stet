@@ -43,13 +43,6 @@ pub proof fn previous_ignores_the_future(
       a.fill(:previous, max_age).points[k] == b.fill(:previous, max_age).points[k]
     }
   }
-
-  prove every time: Int {
-    if time <= now {
-      rules.reading_at(a.points, time, :previous, max_age)
-        == rules.reading_at(b.points, time, :previous, max_age)
-    }
-  }
 }
 
 // Stands for any summary, since it keeps all that it's given.

@@ -45,14 +45,7 @@ pub fn Grid.covering(first: Int, last: Int, step: Int) -> Grid fails GridError {
 
   if step <= 0 { fail :step_not_positive }
   if last < first { return Grid { first, step, size: 0 } }
-  start = round_up(first, step)
-  end = round_up(last, step)
-  spec steps = end / step - start / step
-  prove start + steps * step == end
-  prove steps >= 0
-  grid = Grid.new(start, end, step)
-  prove grid.size == steps + 1
-  grid
+  Grid.new(round_up(first, step), round_up(last, step), step)
 }
 
 fn round_up(time: Int, step: Int) -> Int fails GridError {

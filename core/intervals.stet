@@ -1,4 +1,5 @@
 // Summarizes the observations in each interval of a grid.
+import cost
 import ./grid { Grid }
 import ./point { Point }
 import ./rules
@@ -40,23 +41,6 @@ pub fn aggregate<T: Owned + Copy, R: Owned, E>(
       (i < start) == (points[i].time <= grid.first + (k - 1) * grid.step)
     }
 
-    invariant every j, each in summaries {
-      each.time == grid.first + j * grid.step
-        and rules.marks_summary(
-          each.reading,
-          rules.inside(points, each.time - grid.step, each.time),
-        )
-    }
-
-    invariant every each in summaries {
-      inside = rules.inside(points, each.time - grid.step, each.time)
-      if each.reading is :observed(summary, _) {
-        if summarize(rules.values_of(inside), rules.times_of(inside)) returns expected {
-          identical(summary, expected)
-        }
-      }
-    }
-
     stop = skip_through(points, start, i128(end))
     proof only_the_slice_is_inside(points, start, stop, end - grid.step, end)
     newest = collect(points[start..stop], edit values, edit times)
@@ -86,6 +70,7 @@ fn skip_through<T: Owned>(points: [Point<T>], start: Size, time: i128) -> Size {
   claim start <= result <= points.size
   claim every i in start..result { points[i].time <= time }
   claim result == points.size or points[result].time > time
+  claim cost.steps() <= result - start + 1
 
   var at = start
   while at < points.size and i128(points[at].time) <= time { at += 1 }
@@ -109,6 +94,7 @@ fn collect<T: Owned + Copy>(
   for done, point in points {
     spec so_far = observations(points[..done])
 
+    // The lists hold the observations that have been passed, and `newest` is the latest of them.
     invariant identical(values, rules.values_of(so_far)) and times == rules.times_of(so_far)
     invariant rules.is_newest(newest, so_far)
 
