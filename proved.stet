@@ -1,7 +1,7 @@
 // The harms that must never happen, proved of the package's real calls. This file has no
 // "pub module" line, so users can't import it.
 import ./core/rules
-import ./timealign { Grid, MaxAge, Method, Point, Reading, Series, join }
+import ./timealign { Grid, MaxAge, Method, Point, Position, Reading, Series, join }
 
 // The two series share their first `shared` points, and everything else in them is after `now`.
 spec fn differ_only_later(a: Series<Int>, b: Series<Int>, shared: Size, now: Int) -> Bool {
@@ -145,4 +145,23 @@ pub proof fn results_are_honest(
       max_age,
     )
   }
+}
+
+fn hold(before: Int, _after: Int, _position: Position) -> Int { before }
+
+// No input makes a call panic. That's claimed here, and the package has no `must` line and no
+// `proved require`, since those would make each user's release prove all of its claims again for
+// their own types. That's slow, and it fails for a value that holds a Map.
+pub fn make_every_call(take points: List<Point<Int>>, times: [Int], grid: Grid, max_age: MaxAge?) {
+  claim never panics
+
+  series = Series.new(points)
+  methods: [Method<Int>; 4] = [:previous, :next, :nearest, :interpolate(hold)]
+  for method in methods {
+    _ = join(times, time => time, series, method, max_age)
+    _ = series.resample(grid, method, max_age)
+    _ = series.fill(method, max_age)
+  }
+
+  _ = series.aggregate(grid, (values, _) => values[0])
 }

@@ -10,8 +10,6 @@ import ./core/lookup
 import ./core/point
 import ./core/rules
 
-must only panic explicitly
-
 pub type Sources = point.Sources
 pub type Reading<T: Owned> = point.Reading<T>
 pub type Point<T: Owned> = point.Point<T>
@@ -39,16 +37,8 @@ pub fn Series.new(take points: List<Point<T>>) -> Series<T> {
   claim keeps_ties(result.points, old points, (a, b) => a.time < b.time)
 
   var ordered = points
-  if not is_in_order(ordered) { ordered.sort_by_int(each => each.time) }
+  if not point.is_in_order(ordered) { ordered.sort_by_int(each => each.time) }
   Series { points: ordered }
-}
-
-fn is_in_order<T: Owned>(points: [Point<T>]) -> Bool {
-  for i in 1..points.size {
-    if points[i - 1].time > points[i].time { return false }
-  }
-
-  true
 }
 
 // One point for each of the grid's times, which is missing if there's no value within `max_age`.

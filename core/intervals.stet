@@ -1,7 +1,7 @@
 // Summarizes the observations in each interval of a grid.
 import cost
 import ./grid { Grid }
-import ./point { Point }
+import ./point { Point, is_in_order }
 import ./rules
 
 // One point for each time t of the grid, from the observations stamped after t - step and up to t.
@@ -10,7 +10,7 @@ pub fn aggregate<T: Owned + Copy, R: Owned, E>(
   grid: Grid,
   summarize: fn([T], [Int]) -> R fails E,
 ) -> List<Point<R>> fails E {
-  proved require rules.in_order(points)
+  require is_in_order(points)
   claim if succeeds { result.size == grid.size }
   claim if succeeds {
     every k, each in result {
@@ -59,14 +59,14 @@ pub fn aggregate<T: Owned + Copy, R: Owned, E>(
 }
 
 fn stamp<R: Owned>(take summary: R, newest: Int, end: Int) -> Point<R> {
-  proved require newest <= end
+  require newest <= end
 
   Point { time: end, reading: :observed(summary, newest) }
 }
 
 // The position of the first point from `start` on that's later than `time`.
 fn skip_through<T: Owned>(points: [Point<T>], start: Size, time: i128) -> Size {
-  proved require start <= points.size
+  require start <= points.size
   claim start <= result <= points.size
   claim every i in start..result { points[i].time <= time }
   claim result == points.size or points[result].time > time

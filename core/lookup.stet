@@ -26,7 +26,7 @@ pub fn points_at<T: Owned + Copy>(
   method: Method<T>,
   max_age: MaxAge?,
 ) -> List<Point<T>> {
-  proved require rules.ascending(times)
+  require times.is_sorted()
   claim result.size == times.size
   claim every k in 0..times.size {
     result[k].time == times[k]
@@ -97,7 +97,7 @@ fn find_before<T: Owned>(
   reach: i128,
   limit: i128,
 ) -> List<Size?> {
-  proved require rules.ascending(times)
+  require times.is_sorted()
   claim result.size == times.size
   claim every k in 0..times.size { result[k] == rules.before(points, times[k], reach, limit) }
   claim cost.steps() <= 4 * (points.size + times.size + 1)
@@ -127,7 +127,7 @@ fn find_before<T: Owned>(
 
 // The mirror image of find_before.
 fn find_after<T: Owned>(points: [Point<T>], times: [Int], reach: i128, limit: i128) -> List<Size?> {
-  proved require rules.ascending(times)
+  require times.is_sorted()
   claim result.size == times.size
   claim every k in 0..times.size { result[k] == rules.after(points, times[k], reach, limit) }
   claim cost.steps() <= 4 * (points.size + times.size + 1)
@@ -171,7 +171,7 @@ fn is_fresh<T: Owned>(point: Point<T>, time: Int, limit: i128) -> Bool {
 }
 
 fn pick<T: Owned>(points: [Point<T>], found: Size?) -> read Point<T>? {
-  proved require if found is some(at) { at < points.size }
+  require if found is some(at) { at < points.size }
 
   points[try found]
 }

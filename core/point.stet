@@ -23,6 +23,13 @@ pub fn Reading.value(self) -> read T? {
 
 // When the value was observed, however it got here.
 pub fn Reading.sources(self) -> Sources? {
+  claim (result is none) == (self is :missing)
+  claim if self is :observed(_, at) {
+    result is some(both) and both.first == at and both.last == at
+  }
+
+  claim if self is :filled(_, sources) { result == sources }
+
   match self {
     :observed(_, at) => Sources { first: at, last: at }
     :filled(_, sources) => sources
@@ -38,3 +45,11 @@ pub fn Reading.as_fill<T: Owned + Copy>(self) -> Reading<T> {
 // An observation can't be stamped before it was made, or looking back could reveal it early.
 pub data Point<T: Owned> { time: Int, reading: Reading<T> }
   where if reading is :observed(_, at) { at <= time } else { true }
+
+pub fn is_in_order<T: Owned>(points: [Point<T>]) -> Bool {
+  for i in 1..points.size {
+    if points[i - 1].time > points[i].time { return false }
+  }
+
+  true
+}
