@@ -21,3 +21,15 @@
 5. Filling gaps never changes a value that I already had.
 6. Each observation that the grid covers counts in exactly one interval, stamped at its end.
 7. On sorted input, the work is linear in input plus output.
+
+## Other rules that a user would notice
+- Lookups pass over missing points, so a gap doesn't hide the value before it.
+- "Previous", "next" and "nearest" go by the points' own times, and the limit goes by their sources.
+  If the point on one side is too old, the lookup doesn't go on to one further away.
+- Interpolation between fills or aggregates runs between their own times, and its sources span theirs.
+- A gap that shares its time with an observation is marked filled when it gets that value.
+- An aggregate whose newest observation is older than `max_age` is missing, even at its own stamp.
+  `:next` passes over one whose observations were all before the time asked for.
+- A grid is empty if `last` is before `first`. It's refused if its step is below 1, if it would have
+  more than 2^56 times, or if it would end after the largest Int. Results are held in memory, so check
+  `grid.size` if the bounds come from outside.

@@ -1,3 +1,102 @@
 # timealign
 
-As-of joins, regular resampling and gap filling for irregular timestamped values of any type.
+As-of joins, regular resampling and gap filling for irregular timestamped values of any type, for
+Stet programs. Times are any Ints, in a unit that you choose. Add the package with
+`stet add DIR local/timealign`, where DIR is this folder.
+
+```stet
+import local/timealign { Grid, Series, gap, join, linear, observed }
+
+data Order { id: Text, placed: Int }
+
+fn main() {
+  // Pair each order with the latest quote, if that's at most 500 ms old.
+  quotes = Series.new([observed(1000, 101.25), observed(1400, 101.5)])
+  orders = [Order { id: "A", placed: 1650 }, Order { id: "B", placed: 4000 }]
+  for row in join(orders, order => order.placed, quotes, :previous, max_age: 500) {
+    Console.print(match row.reading {
+      :observed(price, _) => "{row.item.id}: {price}"
+      :filled(price, sources) => "{row.item.id}: {price}, quoted at {sources.last}"
+      :missing => "{row.item.id}: no fresh quote"
+    })
+  }
+
+  // Put a thermometer on a 10-minute grid, by interpolating or by taking each interval's mean.
+  degrees = Series<F64>.new([observed(0, 18.0), observed(4, 19.0), gap(9), observed(24, 24.0)])
+  grid = Grid.new(0, 20, step: 10)
+  smooth = degrees.resample(grid, :interpolate(linear), max_age: 20)
+  means = degrees.aggregate(grid, (values, _) => values.sum() / F64(values.size))
+  for series in [smooth, means.fill(:previous, max_age: 20)] {
+    Console.print("{series.points.filter_map(point => point.reading.value())}")
+  }
+}
+```
+```text
+A: 101.5, quoted at 1400
+B: no fresh quote
+[18, 20.5, 23]
+[18, 19, 19]
+```
+demo/main.stet is a longer example.
+
+## Calls
+| Call | What it gives |
+|-|-|
+| `Series.new(points)` | A series, from `observed(time, value)` and `gap(time)` points. Read it with `.points`. |
+| `join(items, time_of, series, method, max_age)` | An `item` and a `reading` for each of your items, in your order. To join two series, pass one's `.points` as the items. |
+| `series.resample(grid, method, max_age)` | A series with a point at each grid time. |
+| `series.fill(method, max_age)` | The same series, with its missing points filled where the limit allows. |
+| `series.aggregate(grid, (values, times) => …)` | A series with a summary of the observations in (t − step, t] for each grid time t. An interval without any is missing. |
+| `Grid.new(first, last, step)` | The times from `first` up to and including `last`. |
+| `Grid.covering(first, last, step)` | The multiples of `step` whose intervals cover `first` to `last`. |
+
+Every result is a `Reading`, which is `:observed(value, at)`, `:filled(value, sources)` or `:missing`.
+`sources.first` and `sources.last` are the times of the original observations, and differ only after
+interpolation. `at` is the point's own time, or for an aggregate that of its newest observation.
+`reading.value()` and `reading.sources()` read either kind.
+
+| Method | The value for a time | Among equal timestamps |
+|-|-|-|
+| `:previous` | The last at or before it. This never looks ahead. | The last |
+| `:next` | The first at or after it. | The first |
+| `:nearest` | The closer of those two that are within the limit. A tie goes to the earlier. | As that side's method |
+| `:interpolate(f)` | One at that very time, or else `f(before, after, position)`. It never extrapolates. | As each side's method |
+
+`f` is a named function, and `linear` is one for floats. `position` has the times `before`, `time` and
+`after`, and `fraction()`.
+
+- **`max_age`** is how far from the time a value's original observations may be, inclusive, or `none`
+  for no limit. It applies to both ends of an interpolation. A negative one panics, so check a number
+  from outside with `MaxAge.of(n)`.
+- **Unsorted input** is accepted, at the cost of a sort. Points with equal times are all kept, in the
+  order given, and an aggregate counts each of them.
+- **Calls can be chained.** A fill keeps its sources, so it never gets fresher. `:previous` passes over
+  a fill that came from after the time asked for, and `:next` over one that came from before it.
+  `aggregate` leaves fills out.
+- **Values are copied** into results, so wrap large ones in `Frozen.of`.
+
+A call on ten million sorted floats takes 0.2 to 0.6 seconds.
+
+## What's proved
+The proofs are for series of Ints. Other types run the same code, and some are tested.
+
+- `join`, `resample` and `fill` give one answer for each item, grid time or point, and it's the one
+  that the rules above describe (core/rules.stet). `fill` leaves alone every point that had a value.
+- `aggregate` gives your function exactly the observations in each interval, stamps the result at the
+  interval's end, and dates it by the newest of them.
+- `Series.new` sorts without losing a point or reordering equal times, and `Grid.new` has exactly the
+  times that you asked for.
+- Adding or changing later points never alters what `:previous` gives for an earlier time, or an
+  earlier interval's aggregate, if your function depends only on its arguments (proved.stet).
+- No value that `join`, `resample` or `fill` looks up is older than `max_age`. Its sources are ones
+  that the input had, and it's marked observed only if the input has that observation at that time.
+- `Series.new`, `join`, `resample`, `fill` and `aggregate` never panic, given functions that don't.
+- On sorted input, the number of steps is linear in input plus output for `Series.new`, `:previous`,
+  `:next`, `:nearest` and `aggregate`, apart from your own functions (linear_cost.stet).
+
+Only tested: the arithmetic of `linear` and `fraction`, the cost of `:interpolate` (by a run on a
+million points), when `Grid.covering` fails, and `reading.value()`. The tests also compare each call
+with a slow model, and try random chains of calls for look-ahead and stale values.
+
+Checked at run time, with a panic: a `max_age` that's negative, and a `Point`, `Sources` or `Position`
+that you build by hand with its times out of order.
