@@ -75,7 +75,7 @@ interpolation. `at` is the point's own time, or for an aggregate that of its new
   `aggregate` leaves fills out.
 - **Values are copied** into results, so wrap large ones in `Frozen.of`.
 
-A call on ten million sorted floats takes 0.2 to 0.6 seconds.
+A call on ten million sorted floats takes about half a second.
 
 ## What's proved
 The proofs are for series of Ints. Other types run the same code, and some are tested.

@@ -108,6 +108,8 @@ fn find_before<T: Owned>(
   // are left, so no point is passed twice.
   for k in reverse 0..times.size {
     invariant found.size == times.size and 0 <= end <= points.size
+
+    // The times that are done have their answers, and no point that was passed can serve the next.
     invariant every j in k..times.size { found[j] == rules.before(points, times[j], reach, limit) }
     invariant if k > 0 {
       every i in end..points.size { not rules.precedes(points[i], times[k - 1], reach) }
@@ -134,8 +136,6 @@ fn find_after<T: Owned>(points: [Point<T>], times: [Int], reach: i128, limit: i1
 
   var found = List<Size?>.filled(times.size, none), start = 0
   for k in 0..times.size {
-    invariant found.size == times.size and 0 <= start <= points.size
-
     // The times that are done have their answers, and no point that was passed can serve the next.
     invariant every j in 0..k { found[j] == rules.after(points, times[j], reach, limit) }
     invariant if k < times.size {
