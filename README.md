@@ -91,12 +91,11 @@ The proofs are for series of Ints. Other types run the same code, and some are t
 - No value that `join`, `resample` or `fill` looks up is older than `max_age`. Its sources are ones
   that the input had, and it's marked observed only if the input has that observation at that time.
 - `Series.new`, `join`, `resample`, `fill` and `aggregate` never panic, given functions that don't.
-- On sorted input, the number of steps is linear in input plus output for `Series.new`, `:previous`,
-  `:next`, `:nearest` and `aggregate`, apart from your own functions (linear_cost.stet).
 
-Only tested: the arithmetic of `linear` and `fraction`, the cost of `:interpolate` (by a run on a
-million points), when `Grid.covering` fails, and `reading.value()`. The tests also compare each call
-with a slow model, and try random chains of calls for look-ahead and stale values.
+Only tested: that the cost on sorted input is linear (by running each call on a million points that
+would defeat a repeated search), the arithmetic of `linear` and `fraction`, when `Grid.covering`
+fails, and `reading.value()`. The tests also compare each call with a slow model, and try random
+chains of calls for look-ahead and stale values.
 
 Checked at run time, with a panic: a `max_age` that's negative, and a `Point`, `Sources` or `Position`
 that you build by hand with its times out of order.

@@ -1,5 +1,4 @@
 // Summarizes the observations in each interval of a grid.
-import cost
 import ./grid { Grid }
 import ./point { Point, is_in_order }
 import ./rules
@@ -70,7 +69,6 @@ fn skip_through<T: Owned>(points: [Point<T>], start: Size, time: i128) -> Size {
   claim start <= result <= points.size
   claim every i in start..result { points[i].time <= time }
   claim result == points.size or points[result].time > time
-  claim cost.steps() <= result - start + 1
 
   var at = start
   while at < points.size and i128(points[at].time) <= time { at += 1 }

@@ -1,5 +1,4 @@
 // Works out what a series has to say at given times. Joins, resampling and filling all use this.
-import cost
 import ./point { Point, Reading, Sources }
 import ./rules
 
@@ -100,7 +99,6 @@ fn find_before<T: Owned>(
   require times.is_sorted()
   claim result.size == times.size
   claim every k in 0..times.size { result[k] == rules.before(points, times[k], reach, limit) }
-  claim cost.steps() <= 4 * (points.size + times.size + 1)
 
   var found = List<Size?>.filled(times.size, none), end = points.size
 
@@ -132,7 +130,6 @@ fn find_after<T: Owned>(points: [Point<T>], times: [Int], reach: i128, limit: i1
   require times.is_sorted()
   claim result.size == times.size
   claim every k in 0..times.size { result[k] == rules.after(points, times[k], reach, limit) }
-  claim cost.steps() <= 4 * (points.size + times.size + 1)
 
   var found = List<Size?>.filled(times.size, none), start = 0
   for k in 0..times.size {

@@ -9,12 +9,6 @@ pub spec fn in_order<T: Owned>(points: [Point<T>]) -> Bool {
   }
 }
 
-pub spec fn ascending(times: [Int]) -> Bool {
-  every j in 0..times.size {
-    every i in 0..j { times[i] <= times[j] }
-  }
-}
-
 // Whether there's a value, and all that it came from was observed at or after `earliest`.
 pub spec fn comes_since<T: Owned>(reading: Reading<T>, earliest: Int) -> Bool {
   match reading {

@@ -1,14 +1,19 @@
 // Runs every call on a million points, or as many as its argument says, and prints the times. The
 // inputs have long runs of gaps and of fills that have to be passed over, so a search that started
-// again for each time would take hours.
+// again for each time would take many minutes, and fail.
 import timealign { Grid, Method, Series, gap, join, linear, observed }
 
 data WrongCount { job: Text, count: Int, expected: Int }
+data TooSlow { job: Text, took: Duration }
 
 fn measure(job: Str, expected: Int, count_values: fn() -> Int) {
   start = Clock.monotonic()
   count = count_values()
-  Console.print("{job.pad_end(32)} {(Clock.monotonic() - start).ms()} ms")
+  took = Clock.monotonic() - start
+  Console.print("{job.pad_end(32)} {took.ms()} ms")
+
+  // This is hundreds of times what a linear call takes, so that a slow machine still passes.
+  if took > 1s + 30us * expected { fail TooSlow { job, took } }
   if count != expected { fail WrongCount { job, count, expected } }
 }
 
