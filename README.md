@@ -90,11 +90,13 @@ The proofs are for series of Ints. Other types run the same code, and some are t
   earlier interval's aggregate, if your function depends only on its arguments (proved.stet).
 - No value that `join`, `resample` or `fill` looks up is older than `max_age`. Its sources are ones
   that the input had, and it's marked observed only if the input has that observation at that time.
+- `observed` and `gap` make the points that you asked for. `reading.value()` and `reading.sources()`
+  give what the reading holds, and are none only if it's missing.
 - `Series.new`, `join`, `resample`, `fill` and `aggregate` never panic, given functions that don't.
 
 Only tested: that the cost on sorted input is linear (by running each call on a million points that
-would defeat a repeated search), the arithmetic of `linear` and `fraction`, when `Grid.covering`
-fails, and `reading.value()`. The tests also compare each call with a slow model, and try random
+would defeat a repeated search), the arithmetic of `linear` and `fraction`, and when
+`Grid.covering` fails. The tests also compare each call with a slow model, and try random
 chains of calls for look-ahead and stale values.
 
 Checked at run time, with a panic: a `max_age` that's negative, and a `Point`, `Sources` or `Position`

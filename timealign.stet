@@ -21,11 +21,18 @@ pub type GridError = grids.GridError
 
 // A value that was measured at `time`.
 pub fn observed<T: Owned>(time: Int, take value: T) -> Point<T> {
+  claim result.time == time
+  claim result.reading is :observed(kept, at) and identical(kept, old value) and at == time
+
   Point { time, reading: :observed(value, time) }
 }
 
 // A time that has no value.
-pub fn gap<T: Owned>(time: Int) -> Point<T> { Point { time, reading: :missing } }
+pub fn gap<T: Owned>(time: Int) -> Point<T> {
+  claim result.time == time and result.reading is :missing
+
+  Point { time, reading: :missing }
+}
 
 // Points in order of time. Several may have the same time.
 pub type Series<T: Owned> { pub readonly points: List<Point<T>> }

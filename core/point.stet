@@ -6,6 +6,8 @@ pub data Sources { first: Int, last: Int } where first <= last
 
 // How far `time` is from the furthest source. Two Ints can be further apart than an Int can hold.
 pub fn Sources.age_at(self, time: Int) -> i128 {
+  claim result == max((time - @first).abs(), (time - @last).abs())
+
   max(i128(time) - i128(@first), i128(@last) - i128(time))
 }
 
@@ -15,6 +17,10 @@ pub type Reading<T: Owned> = observed(T, Int) | filled(T, Sources) | missing
 
 // The value, whether it was observed or filled.
 pub fn Reading.value(self) -> read T? {
+  claim (result is none) == (self is :missing)
+  claim if self is :observed(value, _) { result is some(given) and identical(given, value) }
+  claim if self is :filled(value, _) { result is some(given) and identical(given, value) }
+
   match self {
     :observed(value, _) | :filled(value, _) => value
     :missing => none
