@@ -9,6 +9,7 @@ import ./core/intervals
 import ./core/lookup
 import ./core/point
 import ./core/rules
+import ./core/sorting
 
 pub type Sources = point.Sources
 pub type Reading<T: Owned> = point.Reading<T>
@@ -43,6 +44,7 @@ pub type Series<T: Owned> { pub readonly points: List<Point<T>> }
 pub fn Series.new(take points: List<Point<T>>) -> Series<T> {
   claim keeps_ties(result.points, old points, (a, b) => a.time < b.time)
 
+  proof sorting.unmoved_points_keep_ties(points)
   var ordered = points
   if not point.is_in_order(ordered) { ordered.sort_by_int(each => each.time) }
   Series { points: ordered }
