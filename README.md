@@ -97,7 +97,8 @@ The proofs are for series of Ints. Other types run the same code, and some are t
 Only tested: that the cost on sorted input is linear (by running each call on a million points that
 would defeat a repeated search), the arithmetic of `linear` and `fraction`, and when
 `Grid.covering` fails. The tests also compare each call with a slow model, and try random
-chains of calls for look-ahead and stale values.
+chains of calls for look-ahead and stale values. test/importer.sh adds the package to a new program
+whose values hold a Map, and releases and runs it.
 
 Checked at run time, with a panic: a `max_age` that's negative, and a `Point`, `Sources` or `Position`
 that you build by hand with its times out of order.
