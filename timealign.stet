@@ -46,7 +46,7 @@ pub fn Series.new(take points: List<Point<T>>) -> Series<T> {
 
   proof sorting.unmoved_points_keep_ties(points)
   var ordered = points
-  if not point.is_in_order(ordered) { ordered.sort_by_int(each => each.time) }
+  if not point.is_in_order(ordered) { sorting.sort_by_time(edit ordered, each => each.time) }
   Series { points: ordered }
 }
 

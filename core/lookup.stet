@@ -1,6 +1,7 @@
 // Works out what a series has to say at given times. Joins, resampling and filling all use this.
 import ./point { Point, Reading, Sources }
 import ./rules
+import ./sorting
 
 // The most that a value's age may be, in the same unit as the times.
 pub type MaxAge = Int where it >= 0
@@ -75,11 +76,25 @@ pub fn points_at_any<T: Owned + Copy>(
   if times.is_sorted() { return points_at(points, times, method, max_age) }
 
   var order = List.filled_by(times.size, k => (times[k], k))
-  order.sort_by_int(((time, _)) => time)
+  sorting.sort_by_time(edit order, ((time, _)) => time)
+  prove every entry in order { 0 <= entry.1 < times.size and entry.0 == times[entry.1] }
+  prove every k in 0..times.size {
+    any entry in order { entry.1 == k }
+  }
+
   found = points_at(points, order.map(((time, _)) => time), method, max_age)
 
   var rank = List.filled(times.size, 0)
-  for place, (_, k) in order { rank[k] = place }
+  for place, (_, k) in order {
+    invariant rank.size == times.size
+    invariant every i in 0..place {
+      0 <= rank[order[i].1] < place and order[rank[order[i].1]].1 == order[i].1
+    }
+
+    rank[k] = place
+  }
+
+  prove every k in 0..times.size { 0 <= rank[k] < order.size and order[rank[k]].0 == times[k] }
   rank.map(place => found[place])
 }
 

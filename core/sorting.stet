@@ -1,5 +1,14 @@
-// Lemmas about putting points in order of time.
+// Puts things in order of time.
 import ./point { Point }
+
+// The package's only sort, which is stable. A claim can't name one of std's sorts, so
+// linear_cost.stet names this one, and wouldn't see a sort that went around it.
+pub fn sort_by_time<T: Owned>(edit items: [T], time_of: fn(T) -> Int) {
+  claim items.sorted((a, b) => time_of(a) < time_of(b))
+  claim keeps_ties(items, old items, (a, b) => time_of(a) < time_of(b))
+
+  items.sort_by_int(time_of)
+}
 
 // The prover can find this by itself for Ints, but only just, and not for values that hold a Map.
 pub proof fn unmoved_points_keep_ties<T: Owned>(points: [Point<T>]) {
