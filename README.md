@@ -92,7 +92,9 @@ The proofs are for series of Ints. Other types run the same code, and some are t
   that the input had, and it's marked observed only if the input has that observation at that time.
 - `observed` and `gap` make the points that you asked for. `reading.value()` and `reading.sources()`
   give what the reading holds, and are none only if it's missing.
-- On sorted input, equal timestamps included, no call uses the package's sort (linear_cost.stet).
+- On sorted input, equal timestamps included, no call uses the package's sort. A lookup's search
+  examines at most `points + times` points in each direction. `aggregate` examines at most
+  `points + intervals + 1` to find its intervals, and `points` to gather them (linear_cost.stet).
 - `Series.new`, `join`, `resample`, `fill` and `aggregate` never panic, given functions that don't.
 
 Only tested: that the cost on sorted input is linear (by running each call on a million points that

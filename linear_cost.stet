@@ -1,7 +1,13 @@
-// On sorted input, no call sorts.
+// On sorted input, no call sorts, and the points that it examines are linear in input plus output.
+//
+// Each pass of a search calls can_precede, can_follow or is_later, and each point that's gathered
+// for a summary goes through collect_one, so these claims count those calls. They don't see a loop
+// that calls none of them, which is left to test/scale.stet.
 //
 // These claims aren't on the public functions, since there they would also be about what a user's
 // closure calls.
+import ./core/intervals
+import ./core/lookup
 import ./core/rules
 import ./core/sorting { sort_by_time }
 import ./timealign { Grid, MaxAge, Method, Point, Series, join }
@@ -14,24 +20,32 @@ pub fn cost_of_new(take points: List<Point<Int>>) {
 
 pub fn cost_of_join(times: [Int], series: Series<Int>, method: Method<Int>, max_age: MaxAge?) {
   claim if times.is_sorted() { sort_by_time never called }
+  claim lookup.can_precede.calls.size <= series.points.size + times.size
+  claim lookup.can_follow.calls.size <= series.points.size + times.size
 
   _ = join(times, time => time, series, method, max_age)
 }
 
 pub fn cost_of_resample(series: Series<Int>, grid: Grid, method: Method<Int>, max_age: MaxAge?) {
   claim sort_by_time never called
+  claim lookup.can_precede.calls.size <= series.points.size + grid.size
+  claim lookup.can_follow.calls.size <= series.points.size + grid.size
 
   _ = series.resample(grid, method, max_age)
 }
 
 pub fn cost_of_fill(series: Series<Int>, method: Method<Int>, max_age: MaxAge?) {
   claim sort_by_time never called
+  claim lookup.can_precede.calls.size <= series.points.size + series.points.size
+  claim lookup.can_follow.calls.size <= series.points.size + series.points.size
 
   _ = series.fill(method, max_age)
 }
 
 pub fn cost_of_aggregate(series: Series<Int>, grid: Grid) {
   claim sort_by_time never called
+  claim intervals.is_later.calls.size <= series.points.size + grid.size + 1
+  claim intervals.collect_one.calls.size <= series.points.size
 
   _ = series.aggregate(grid, (values, _) => values.size)
 }

@@ -32,10 +32,14 @@ pub fn aggregate<T: Owned + Copy, R: Owned, E>(
     }
   }
 
+  claim is_later.calls.size <= points.size + grid.size + 1 except [summarize]
+  claim collect_one.calls.size <= points.size except [summarize]
+
   var summaries = List<Point<R>>(), values = List<T>(), times = List<Int>()
   var start = skip_through(points, 0, i128(grid.first) - i128(grid.step))
   for k, end in grid.times() {
     invariant summaries.size == k and 0 <= start <= points.size
+    invariant is_later.calls.size <= start + k + 1 and collect_one.calls.size <= start
     invariant every i in 0..points.size {
       (i < start) == (points[i].time <= grid.first + (k - 1) * grid.step)
     }
@@ -69,11 +73,15 @@ fn skip_through<T: Owned>(points: [Point<T>], start: Size, time: i128) -> Size {
   claim start <= result <= points.size
   claim every i in start..result { points[i].time <= time }
   claim result == points.size or points[result].time > time
+  claim is_later.calls.size <= points.size - start + 1
+  claim if succeeds { is_later.calls.size <= result - start + 1 }
 
   var at = start
-  while at < points.size and i128(points[at].time) <= time { at += 1 }
+  while at < points.size and not is_later(points[at], time) { at += 1 }
   at
 }
+
+fn is_later<T: Owned>(point: Point<T>, time: i128) -> Bool { i128(point.time) > time }
 
 // Replaces the two lists with the points' observations, and returns when the newest was made. Fills
 // are left out, since the summary will be marked as observed.
@@ -85,6 +93,7 @@ fn collect<T: Owned + Copy>(
   spec kept = observations(points)
   claim identical(values, rules.values_of(kept)) and times == rules.times_of(kept)
   claim rules.is_newest(result, kept)
+  claim collect_one.calls.size <= points.size
 
   values.clear()
   times.clear()
@@ -96,14 +105,22 @@ fn collect<T: Owned + Copy>(
     invariant identical(values, rules.values_of(so_far)) and times == rules.times_of(so_far)
     invariant rules.is_newest(newest, so_far)
 
-    if point.reading is :observed(value, at) {
-      values.push(value)
-      times.push(point.time)
-      newest = max(newest else at, at)
-    }
+    if collect_one(point, edit values, edit times) is some(at) { newest = max(newest else at, at) }
   }
 
   newest
+}
+
+// Adds the point to the two lists if it's an observation, and returns when that was made.
+fn collect_one<T: Owned + Copy>(
+  point: Point<T>,
+  edit values: List<T>,
+  edit times: List<Int>,
+) -> Int? {
+  :observed(value, at) = point.reading else return none
+  values.push(value)
+  times.push(point.time)
+  at
 }
 
 spec fn observations<T: Owned + Copy>(points: [Point<T>]) -> [Point<T>] {

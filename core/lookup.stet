@@ -114,6 +114,7 @@ fn find_before<T: Owned>(
   require times.is_sorted()
   claim result.size == times.size
   claim every k in 0..times.size { result[k] == rules.before(points, times[k], reach, limit) }
+  claim can_precede.calls.size <= points.size + times.size
 
   var found = List<Size?>.filled(times.size, none), end = points.size
 
@@ -121,6 +122,7 @@ fn find_before<T: Owned>(
   // are left, so no point is passed twice.
   for k in reverse 0..times.size {
     invariant found.size == times.size and 0 <= end <= points.size
+    invariant can_precede.calls.size <= (points.size - end) + (times.size - k)
 
     // The times that are done have their answers, and no point that was passed can serve the next.
     invariant every j in k..times.size { found[j] == rules.before(points, times[j], reach, limit) }
@@ -130,6 +132,7 @@ fn find_before<T: Owned>(
 
     while end > 0 and not can_precede(points[end - 1], times[k], reach) {
       invariant every i in end..points.size { not rules.precedes(points[i], times[k], reach) }
+      invariant can_precede.calls.size <= (points.size - end) + (times.size - 1 - k)
 
       end -= 1
     }
@@ -145,6 +148,7 @@ fn find_after<T: Owned>(points: [Point<T>], times: [Int], reach: i128, limit: i1
   require times.is_sorted()
   claim result.size == times.size
   claim every k in 0..times.size { result[k] == rules.after(points, times[k], reach, limit) }
+  claim can_follow.calls.size <= points.size + times.size
 
   var found = List<Size?>.filled(times.size, none), start = 0
   for k in 0..times.size {
