@@ -97,11 +97,15 @@ The proofs are for series of Ints. Other types run the same code, and some are t
   `points + intervals + 1` to find its intervals, and `points` to gather them (linear_cost.stet).
 - `Series.new`, `join`, `resample`, `fill` and `aggregate` never panic, given functions that don't.
 
-Only tested: that the cost on sorted input is linear (by running each call on a million points that
-would defeat a repeated search), the arithmetic of `linear` and `fraction`, and when
-`Grid.covering` fails. The tests also compare each call with a slow model, and try random
-chains of calls for look-ahead and stale values. test/importer.sh adds the package to a new program
-whose values hold a Map, and releases and runs it.
+Only tested:
+- That the rest of the work on sorted input is linear too, since the counts above leave out copies and
+  other loops. test/scale.stet times each call on a million points, with long runs of gaps, fills and
+  equal timestamps, and with empty and crowded intervals. Its limit is loose enough to miss a log factor.
+- That a program whose values hold a Map can add the package and be released (test/importer.sh).
+- The arithmetic of `linear` and `fraction`, and when `Grid.covering` fails.
+
+The tests also compare each call with a slow model, and try random chains of calls for look-ahead and
+stale values.
 
 Checked at run time, with a panic: a `max_age` that's negative, and a `Point`, `Sources` or `Position`
 that you build by hand with its times out of order.

@@ -1,19 +1,19 @@
-// Runs every call on a million points, or as many as its argument says, and prints the times. The
-// inputs have long runs of gaps and of fills that have to be passed over, so a search that started
-// again for each time would take many minutes, and fail.
-import timealign { Grid, Method, Series, gap, join, linear, observed }
+// Runs every call on a million points, or as many as its argument says, and prints the times. Each
+// input has a shape that would make some repeated search, copy or scan take many minutes.
+import timealign { Grid, MaxAge, Method, Point, Series, gap, join, linear, observed }
 
 data WrongCount { job: Text, count: Int, expected: Int }
-data TooSlow { job: Text, took: Duration }
+data TooSlow { job: Text, size: Int, took: Duration }
 
-fn measure(job: Str, expected: Int, count_values: fn() -> Int) {
+// Times one job, whose input and output each have about `size` items at most.
+fn measure(job: Str, size: Int, expected: Int, count_values: fn() -> Int) {
   start = Clock.monotonic()
   count = count_values()
   took = Clock.monotonic() - start
-  Console.print("{job.pad_end(32)} {took.ms()} ms")
+  Console.print("  {job.pad_end(52)} {took.ms()} ms")
 
-  // This is hundreds of times what a linear call takes, so that a slow machine still passes.
-  if took > 1s + 30us * expected { fail TooSlow { job, took } }
+  // This is over a hundred times what a linear call takes, so that a slow machine still passes.
+  if took > 1s + 10us * size { fail TooSlow { job, size, took } }
   if count != expected { fail WrongCount { job, count, expected } }
 }
 
@@ -21,46 +21,153 @@ fn values_in(series: Series<F64>) -> Int {
   series.points.count(each => each.reading is not :missing)
 }
 
-fn main() {
-  size = if Env.args() is [arg] {
-    arg.to_int() else panic("expected a number of points")
-  } else {
-    1_000_000
-  }
+fn values_joined(times: [Int], series: Series<F64>, method: Method<F64>, max_age: MaxAge?) -> Int {
+  join(times, time => time, series, method, max_age).count(row => row.reading is not :missing)
+}
 
-  times = List.filled_by(size, k => k)
-  shuffled = times.map(k => k * 7919 % size)
-  grid = Grid.new(0, size - 1, step: 1)
-
-  dense = Series.new(times.map(k => observed(k, F64(k))))
-  sparse =
-    Series<F64>.new(times.map(k => if k == 0 or k == size - 1 { observed(k, 1.0) } else { gap(k) }))
-  blended = sparse.fill(:interpolate(linear), max_age: none)
-
-  methods: List<(Str, Method<F64>)> = [
+fn methods() -> List<(Str, Method<F64>)> {
+  [
     ("previous", :previous),
     ("next", :next),
     ("nearest", :nearest),
     ("interpolate", :interpolate(linear)),
   ]
-  for (name, method) in methods {
-    measure("join, {name}", size, () => {
+}
+
+fn series_by(size: Size, point_at: fn(Int) -> Point<F64>) -> Series<F64> {
+  Series.new(List.filled_by(size, point_at))
+}
+
+// Observations at the first and last times, and only gaps between them.
+fn sparse(size: Size) -> Series<F64> {
+  series_by(size, k => if k == 0 or k == size - 1 { observed(k, 1.0) } else { gap(k) })
+}
+
+// Long runs of gaps, of fills and of stale values, which a lookup has to pass over.
+fn distinct_times(size: Size) {
+  times = List.filled_by(size, k => k)
+  grid = Grid.new(0, size - 1, step: 1)
+  dense = series_by(size, k => observed(k, F64(k)))
+  gaps = sparse(size)
+  blended = gaps.fill(:interpolate(linear), max_age: none)
+  carried = gaps.fill(:previous, max_age: none)
+
+  measure("new", size, size, () => values_in(series_by(size, k => observed(k, 1.0))))
+  for (name, method) in methods() {
+    measure("join, {name}", size, size, () => {
       join(times, time => time, dense, method, max_age: 5)
         .count(row => row.reading is :observed(_, _))
     })
 
-    measure("fill, {name}", size, () => values_in(sparse.fill(method, max_age: none)))
-    measure(
-      "resample fills, {name}",
-      size,
-      () => values_in(blended.resample(grid, method, max_age: none)),
-    )
+    measure("fill, {name}", size, size, () => values_in(gaps.fill(method, max_age: none)))
+    measure("resample fills, {name}", size, size, () => {
+      values_in(blended.resample(grid, method, max_age: none))
+    })
+
+    measure("resample stale fills, {name}", size, 2, () => {
+      values_in(carried.resample(grid, method, max_age: 0))
+    })
+  }
+}
+
+// Half of the points share the first time, and half share the last.
+fn equal_times(size: Size) {
+  last = size - 1
+  times = List.filled_by(size, k => if k < size / 2 { 0 } else { last })
+  grid = Grid.new(0, last, step: 1)
+  ties = series_by(size, k => observed(times[k], 1.0))
+
+  // Each run's one observation is in its middle, so a search from either end meets many gaps.
+  tied_gaps = series_by(size, k => {
+    if k == size / 4 or k == last - size / 4 { observed(times[k], 1.0) } else { gap(times[k]) }
+  })
+
+  measure("new, equal times", size, size, () => {
+    values_in(series_by(size, k => observed(times[k], 1.0)))
+  })
+
+  for (name, method) in methods() {
+    measure("join equal times to equal times, {name}", size, size, () => {
+      values_joined(times, ties, method, max_age: 0)
+    })
+
+    measure("resample between equal times, {name}", size, size, () => {
+      values_in(ties.resample(grid, method, max_age: none))
+    })
+
+    measure("fill at equal times, {name}", size, size, () => {
+      values_in(tied_gaps.fill(method, max_age: 0))
+    })
   }
 
-  measure("aggregate", size, () => values_in(dense.aggregate(grid, (values, _) => values.sum())))
-  measure("unsorted series", size, () => values_in(Series.new(shuffled.map(k => observed(k, 1.0)))))
-  measure("unsorted join", size, () => {
+  measure_aggregate("equal times", size, ties, grid, expected: size)
+}
+
+// `expected` is how many observations the grid covers.
+fn measure_aggregate(shape: Str, size: Int, series: Series<F64>, grid: Grid, expected: Int) {
+  measure("aggregate, {shape}", size, expected, () => {
+    counts = series.aggregate(grid, (values, _) => values.count(value => value == 1.0))
+    counts.points.sum(each => each.reading.value() else 0)
+  })
+}
+
+fn intervals(size: Size) {
+  half = size / 2
+  grid = Grid.new(0, size - 1, step: 1)
+  dense = series_by(size, k => observed(k, 1.0))
+  measure("aggregate, one point in each interval", size, size, () => {
+    values_in(dense.aggregate(grid, (values, _) => values.sum()))
+  })
+
+  for step in [size.isqrt(), size] {
+    wide = Grid.covering(0, size - 1, step)
+    measure_aggregate("{step} points in each interval", size, dense, wide, expected: size)
+  }
+
+  burst = series_by(size, k => observed(max(k - half, 0), 1.0))
+  measure_aggregate("a full interval, and then small ones", size, burst, grid, expected: size)
+
+  for (place, first) in [("before", -size), ("after", size)] {
+    outside = series_by(size, k => observed(first + k, 1.0))
+    measure_aggregate("every point {place} the grid", size, outside, grid, expected: 0)
+  }
+
+  split = series_by(size, k => observed(if k < half { k } else { k + size }, 1.0))
+  long = Grid.new(0, 2 * size - 1, step: 1)
+  measure_aggregate("empty intervals between two runs", size, split, long, expected: size)
+
+  gaps = sparse(size)
+  carried = gaps.fill(:previous, max_age: none)
+  measure_aggregate("intervals that hold only gaps", size, gaps, grid, expected: 2)
+  measure_aggregate("intervals that hold only fills", size, carried, grid, expected: 2)
+}
+
+fn unsorted(size: Size) {
+  shuffled = List.filled_by(size, k => k * 7919 % size)
+  dense = series_by(size, k => observed(k, F64(k)))
+  measure("unsorted series", size, size, () => {
+    values_in(series_by(size, k => observed(shuffled[k], 1.0)))
+  })
+
+  measure("unsorted join", size, size, () => {
     join(shuffled, time => time, dense, :previous, max_age: 0)
       .count(row => row.reading.value() == F64(row.item))
   })
+}
+
+fn main() {
+  largest = if Env.args() is [arg] {
+    arg.to_int() else panic("expected a number of points")
+  } else {
+    1_000_000
+  }
+
+  // A job can't be stopped, so the smaller sizes let a slow one fail in seconds.
+  for size in [largest / 16, largest / 4, largest] {
+    Console.print("{size} points")
+    distinct_times(size)
+    equal_times(size)
+    intervals(size)
+    unsorted(size)
+  }
 }
