@@ -1,7 +1,24 @@
 // The harms that must never happen, proved of the package's real calls. This file has no
 // "pub module" line, so users can't import it.
+part proofs/stable_order
+
 import ./core/rules
 import ./timealign { Grid, MaxAge, Method, Point, Position, Reading, Series, join }
+
+// The points up to and including `now`, in the order given.
+spec fn past(points: [Point<Int>], now: Int) -> [Point<Int>] {
+  points.filter(point => point.time <= now)
+}
+
+// The two lists may be in any order, and have any later points at any positions.
+pub proof fn sorting_ignores_the_future(a: List<Point<Int>>, b: List<Point<Int>>, now: Int) {
+  require past(a, now) == past(b, now)
+
+  claim past(Series.new(a).points, now) == past(Series.new(b).points, now)
+
+  sorting_keeps_the_past(Series.new(a).points, a, now)
+  sorting_keeps_the_past(Series.new(b).points, b, now)
+}
 
 // The two series share their first `shared` points, and everything else in them is after `now`.
 spec fn differ_only_later(a: Series<Int>, b: Series<Int>, shared: Size, now: Int) -> Bool {
