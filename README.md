@@ -88,7 +88,8 @@ The proofs are for series of Ints. Other types run the same code, and some are t
   times that you asked for.
 - Adding or changing later points never alters what `:previous` gives for an earlier time, or an
   earlier interval's aggregate, if your function depends only on its arguments (proved.stet).
-- Later points, wherever they are in your list, don't change how `Series.new` orders the earlier ones.
+  That holds from your unsorted list, wherever the later points are in it, through `Series.new` and any
+  chain of `aggregate` and of `join`, `resample` and `fill` by `:previous`, with the same grids and items.
 - No value that `join`, `resample` or `fill` looks up is older than `max_age`. Its sources are ones
   that the input had, and it's marked observed only if the input has that observation at that time.
 - `observed` and `gap` make the points that you asked for. `reading.value()` and `reading.sources()`

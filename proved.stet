@@ -1,6 +1,6 @@
 // The harms that must never happen, proved of the package's real calls. This file has no
 // "pub module" line, so users can't import it.
-part proofs/stable_order
+part proofs/chains, proofs/stable_order
 
 import ./core/rules
 import ./timealign { Grid, MaxAge, Method, Point, Position, Reading, Series, join }
@@ -100,6 +100,77 @@ proof fn later_points_are_outside(points: [Point<Int>], shared: Size, start: Int
   if points.size > shared {
     later_points_are_outside(points[..points.size - 1], shared, start, end)
   }
+}
+
+// One call that makes a series from a series. A join's rows become points, at its items' times.
+pub type Step =
+  | fill(Method<Int>, MaxAge?)
+  | resample(Grid, Method<Int>, MaxAge?)
+  | join(List<Int>, Method<Int>, MaxAge?)
+  | aggregate(Grid, Summary)
+
+// Any function that depends only on its arguments.
+pub data Summary { of: fn([Int], [Int]) -> Int }
+
+fn apply(series: Series<Int>, step: Step) -> Series<Int> {
+  match step {
+    :fill(method, max_age) => series.fill(method, max_age)
+    :resample(grid, method, max_age) => series.resample(grid, method, max_age)
+    :join(times, method, max_age) => Series.new(joined(times, series, method, max_age))
+    :aggregate(grid, summarize) => summaries(series, grid, summarize)
+  }
+}
+
+fn joined(
+  times: [Int],
+  series: Series<Int>,
+  method: Method<Int>,
+  max_age: MaxAge?,
+) -> List<Point<Int>> {
+  join(times, time => time, series, method, max_age)
+    .map(row => Point { time: row.item, reading: row.reading })
+}
+
+fn summaries(series: Series<Int>, grid: Grid, summary: Summary) -> Series<Int> {
+  series.aggregate(grid, (values, times) => summary.of(values, times))
+}
+
+spec fn looks_backward(step: Step) -> Bool {
+  match step {
+    :fill(method, _) | :resample(_, method, _) | :join(_, method, _) => method is :previous
+    :aggregate(_, _) => true
+  }
+}
+
+// Runs one chain of calls on two lists of points, in any order. If the lists differ only after
+// `now` and each call looks backward, the results differ only after `now` too.
+pub fn chains_ignore_the_future(
+  a: List<Point<Int>>,
+  b: List<Point<Int>>,
+  steps: [Step],
+  now: Int,
+) -> (Series<Int>, Series<Int>) {
+  spec applies = past(a, now) == past(b, now) and every step in steps { looks_backward(step) }
+  claim if applies { past(result.0.points, now) == past(result.1.points, now) }
+
+  var left = Series.new(a), right = Series.new(b)
+  prove if applies { past(left.points, now) == past(right.points, now) } by {
+    sorting_ignores_the_future(a, b, now)
+  }
+
+  for step in steps {
+    invariant if applies { past(left.points, now) == past(right.points, now) }
+
+    spec left_before = left
+    spec right_before = right
+    left = apply(left, step)
+    right = apply(right, step)
+    prove if applies { past(left.points, now) == past(right.points, now) } by {
+      step_ignores_the_future(left_before, right_before, step, now)
+    }
+  }
+
+  (left, right)
 }
 
 // What any reading that's given for `time` has to be, whatever the method.

@@ -1,0 +1,145 @@
+// Shows that each call of a chain keeps the past the same.
+part of proved
+
+proof fn equal_pasts_are_shared(a: Series<Int>, b: Series<Int>, now: Int) {
+  require past(a.points, now) == past(b.points, now)
+  claim differ_only_later(a, b, cut(a.points, now), now)
+
+  past_is_a_prefix(a.points, now)
+  past_is_a_prefix(b.points, now)
+}
+
+// Wherever either list has a point up to `now`, the other has the same one.
+spec fn agree_until(a: [Point<Int>], b: [Point<Int>], now: Int) -> Bool {
+  (every i in 0..a.size { a[i].time > now or (i < b.size and a[i] == b[i]) })
+    and (every i in 0..b.size { b[i].time > now or (i < a.size and a[i] == b[i]) })
+}
+
+proof fn agreeing_pasts_are_equal(a: [Point<Int>], b: [Point<Int>], now: Int) {
+  require agree_until(a, b, now)
+  claim past(a, now) == past(b, now)
+  decreases a.size + b.size
+
+  if a.size > b.size {
+    agreeing_pasts_are_equal(a[..a.size - 1], b, now)
+  } else if b.size > a.size {
+    agreeing_pasts_are_equal(a, b[..b.size - 1], now)
+  } else if a.size > 0 {
+    agreeing_pasts_are_equal(a[..a.size - 1], b[..b.size - 1], now)
+  }
+}
+
+proof fn step_ignores_the_future(a: Series<Int>, b: Series<Int>, step: Step, now: Int) {
+  require past(a.points, now) == past(b.points, now), looks_backward(step)
+  claim if apply(a, step) returns left {
+    if apply(b, step) returns right { past(left.points, now) == past(right.points, now) }
+  }
+
+  equal_pasts_are_shared(a, b, now)
+  shared = cut(a.points, now)
+  match step {
+    :fill(_, max_age) => fill_agrees(a, b, shared, now, max_age)
+    :resample(grid, _, max_age) => resample_agrees(a, b, shared, now, grid, max_age)
+    :join(times, _, max_age) => join_agrees(a, b, shared, now, times, max_age)
+    :aggregate(grid, summarize) => aggregate_agrees(a, b, shared, now, grid, summarize)
+  }
+}
+
+proof fn previous_agrees(a: Series<Int>, b: Series<Int>, shared: Size, now: Int, max_age: MaxAge?) {
+  require differ_only_later(a, b, shared, now)
+  claim every time: Int {
+    if time <= now {
+      rules.reading_at(a.points, time, :previous, max_age)
+        == rules.reading_at(b.points, time, :previous, max_age)
+    }
+  }
+}
+
+proof fn fill_agrees(a: Series<Int>, b: Series<Int>, shared: Size, now: Int, max_age: MaxAge?) {
+  require differ_only_later(a, b, shared, now)
+  claim if a.fill(:previous, max_age) returns left {
+    if b.fill(:previous, max_age) returns right {
+      past(left.points, now) == past(right.points, now)
+    }
+  }
+
+  previous_agrees(a, b, shared, now, max_age)
+  if a.fill(:previous, max_age) returns left and b.fill(:previous, max_age) returns right {
+    agreeing_pasts_are_equal(left.points, right.points, now)
+  }
+}
+
+proof fn resample_agrees(
+  a: Series<Int>,
+  b: Series<Int>,
+  shared: Size,
+  now: Int,
+  grid: Grid,
+  max_age: MaxAge?,
+) {
+  require differ_only_later(a, b, shared, now)
+  claim if a.resample(grid, :previous, max_age) returns left {
+    if b.resample(grid, :previous, max_age) returns right {
+      past(left.points, now) == past(right.points, now)
+    }
+  }
+
+  previous_agrees(a, b, shared, now, max_age)
+  if a.resample(grid, :previous, max_age) returns left
+      and b.resample(grid, :previous, max_age) returns right {
+    agreeing_pasts_are_equal(left.points, right.points, now)
+  }
+}
+
+proof fn join_agrees(
+  a: Series<Int>,
+  b: Series<Int>,
+  shared: Size,
+  now: Int,
+  times: [Int],
+  max_age: MaxAge?,
+) {
+  require differ_only_later(a, b, shared, now)
+  claim if joined(times, a, :previous, max_age) returns left {
+    if joined(times, b, :previous, max_age) returns right {
+      past(Series.new(left).points, now) == past(Series.new(right).points, now)
+    }
+  }
+
+  previous_agrees(a, b, shared, now, max_age)
+  if joined(times, a, :previous, max_age) returns left
+      and joined(times, b, :previous, max_age) returns right {
+    agreeing_pasts_are_equal(left, right, now)
+    sorting_ignores_the_future(left, right, now)
+  }
+}
+
+proof fn aggregate_agrees(
+  a: Series<Int>,
+  b: Series<Int>,
+  shared: Size,
+  now: Int,
+  grid: Grid,
+  summarize: Summary,
+) {
+  require differ_only_later(a, b, shared, now)
+  claim if summaries(a, grid, summarize) returns left {
+    if summaries(b, grid, summarize) returns right {
+      past(left.points, now) == past(right.points, now)
+    }
+  }
+
+  prove every end: Int {
+    if end <= now {
+      rules.inside(a.points, end - grid.step, end) == rules.inside(b.points, end - grid.step, end)
+    }
+  } by {
+    later_points_are_outside(a.points, shared, end - grid.step, end)
+    later_points_are_outside(b.points, shared, end - grid.step, end)
+    prove a.points[..shared] == b.points[..shared]
+  }
+
+  if summaries(a, grid, summarize) returns left and summaries(b, grid, summarize) returns right {
+    agreeing_pasts_are_equal(left.points, right.points, now)
+  }
+}
