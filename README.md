@@ -90,8 +90,11 @@ The proofs are for series of Ints. Other types run the same code, and some are t
   earlier interval's aggregate, if your function depends only on its arguments (proved.stet).
   That holds from your unsorted list, wherever the later points are in it, through `Series.new` and any
   chain of `aggregate` and of `join`, `resample` and `fill` by `:previous`, with the same grids and items.
+- The answer for a time doesn't depend on your other items, or on how far the grid goes on.
 - No value that `join`, `resample` or `fill` looks up is older than `max_age`. Its sources are ones
   that the input had, and it's marked observed only if the input has that observation at that time.
+- After any chain of `join`, `resample` and `fill` that doesn't interpolate, each value still has the
+  sources that it had in your list, so it's no fresher.
 - `observed` and `gap` make the points that you asked for. `reading.value()` and `reading.sources()`
   give what the reading holds, and are none only if it's missing.
 - On sorted input, equal timestamps included, no call uses the package's sort. A lookup's search

@@ -102,6 +102,38 @@ proof fn later_points_are_outside(points: [Point<Int>], shared: Size, start: Int
   }
 }
 
+// Adding or changing other items, or lengthening a grid, doesn't alter the answer for a time.
+pub proof fn answers_are_independent(
+  series: Series<Int>,
+  method: Method<Int>,
+  max_age: MaxAge?,
+  times: [Int],
+  other_times: [Int],
+  grid: Grid,
+  longer: Grid,
+  summary: Summary,
+) {
+  require longer.first == grid.first, longer.step == grid.step, longer.size >= grid.size
+
+  claim every row in join(times, each => each, series, method, max_age) {
+    every other in join(other_times, each => each, series, method, max_age) {
+      if row.item == other.item { row.reading == other.reading }
+    }
+  }
+
+  claim if series.resample(grid, method, max_age) returns short {
+    if series.resample(longer, method, max_age) returns long {
+      every k, each in short.points { each == long.points[k] }
+    }
+  }
+
+  claim if summaries(series, grid, summary) returns short {
+    if summaries(series, longer, summary) returns long {
+      every k, each in short.points { each == long.points[k] }
+    }
+  }
+}
+
 // One call that makes a series from a series. A join's rows become points, at its items' times.
 pub type Step =
   | fill(Method<Int>, MaxAge?)
@@ -117,7 +149,7 @@ fn apply(series: Series<Int>, step: Step) -> Series<Int> {
     :fill(method, max_age) => series.fill(method, max_age)
     :resample(grid, method, max_age) => series.resample(grid, method, max_age)
     :join(times, method, max_age) => Series.new(joined(times, series, method, max_age))
-    :aggregate(grid, summarize) => summaries(series, grid, summarize)
+    :aggregate(grid, summary) => summaries(series, grid, summary)
   }
 }
 
@@ -233,6 +265,48 @@ pub proof fn results_are_honest(
       max_age,
     )
   }
+}
+
+// Whether one of the points has this value, from the same observations.
+spec fn is_from(reading: Reading<Int>, points: [Point<Int>]) -> Bool {
+  reading is :missing
+    or (any each in points {
+      rules.marked_filled(each.reading) == rules.marked_filled(reading)
+    })
+}
+
+spec fn only_moves_values(step: Step) -> Bool {
+  match step {
+    :fill(method, _) | :resample(_, method, _) | :join(_, method, _) =>
+      method is not :interpolate(_)
+    :aggregate(_, _) => false
+  }
+}
+
+// However often a value has been filled, resampled or joined, it still has the time when it was
+// observed. So the next call's limit counts from there, as results_are_honest says.
+pub fn chains_never_refresh_a_value(points: List<Point<Int>>, steps: [Step]) -> Series<Int> {
+  spec applies = every step in steps { only_moves_values(step) }
+  claim if applies {
+    every each in result.points { is_from(each.reading, points) }
+  }
+
+  var series = Series.new(points)
+  for step in steps {
+    invariant if applies {
+      every each in series.points { is_from(each.reading, points) }
+    }
+
+    spec before = series
+    series = apply(series, step)
+    prove if applies {
+      every each in series.points { is_from(each.reading, before.points) }
+    } by {
+      step_keeps_sources(before, step)
+    }
+  }
+
+  series
 }
 
 fn hold(before: Int, _after: Int, _position: Position) -> Int { before }

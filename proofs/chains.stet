@@ -1,4 +1,4 @@
-// Shows that each call of a chain keeps the past the same.
+// Shows that each call of a chain ignores the future, and keeps each value with its sources.
 part of proved
 
 proof fn equal_pasts_are_shared(a: Series<Int>, b: Series<Int>, now: Int) {
@@ -41,7 +41,7 @@ proof fn step_ignores_the_future(a: Series<Int>, b: Series<Int>, step: Step, now
     :fill(_, max_age) => fill_agrees(a, b, shared, now, max_age)
     :resample(grid, _, max_age) => resample_agrees(a, b, shared, now, grid, max_age)
     :join(times, _, max_age) => join_agrees(a, b, shared, now, times, max_age)
-    :aggregate(grid, summarize) => aggregate_agrees(a, b, shared, now, grid, summarize)
+    :aggregate(grid, summary) => aggregate_agrees(a, b, shared, now, grid, summary)
   }
 }
 
@@ -120,11 +120,11 @@ proof fn aggregate_agrees(
   shared: Size,
   now: Int,
   grid: Grid,
-  summarize: Summary,
+  summary: Summary,
 ) {
   require differ_only_later(a, b, shared, now)
-  claim if summaries(a, grid, summarize) returns left {
-    if summaries(b, grid, summarize) returns right {
+  claim if summaries(a, grid, summary) returns left {
+    if summaries(b, grid, summary) returns right {
       past(left.points, now) == past(right.points, now)
     }
   }
@@ -139,7 +139,52 @@ proof fn aggregate_agrees(
     prove a.points[..shared] == b.points[..shared]
   }
 
-  if summaries(a, grid, summarize) returns left and summaries(b, grid, summarize) returns right {
+  if summaries(a, grid, summary) returns left and summaries(b, grid, summary) returns right {
     agreeing_pasts_are_equal(left.points, right.points, now)
+  }
+}
+
+proof fn step_keeps_sources(series: Series<Int>, step: Step) {
+  require only_moves_values(step)
+  claim if apply(series, step) returns next {
+    every each in next.points { is_from(each.reading, series.points) }
+  }
+
+  match step {
+    :fill(method, max_age) => fill_keeps_sources(series, method, max_age)
+    :resample(_, method, max_age) => lookups_keep_sources(series.points, method, max_age)
+    :join(times, method, max_age) => join_keeps_sources(series, times, method, max_age)
+    :aggregate(_, _) => {}
+  }
+}
+
+proof fn fill_keeps_sources(series: Series<Int>, method: Method<Int>, max_age: MaxAge?) {
+  require method is not :interpolate(_)
+  claim every each in series.fill(method, max_age).points { is_from(each.reading, series.points) }
+
+  lookups_keep_sources(series.points, method, max_age)
+}
+
+proof fn join_keeps_sources(
+  series: Series<Int>,
+  times: [Int],
+  method: Method<Int>,
+  max_age: MaxAge?,
+) {
+  require method is not :interpolate(_)
+  claim if joined(times, series, method, max_age) returns rows {
+    every each in Series.new(rows).points { is_from(each.reading, series.points) }
+  }
+
+  lookups_keep_sources(series.points, method, max_age)
+  prove if joined(times, series, method, max_age) returns rows {
+    every each in rows { is_from(each.reading, series.points) }
+  }
+}
+
+proof fn lookups_keep_sources(points: [Point<Int>], method: Method<Int>, max_age: MaxAge?) {
+  require method is not :interpolate(_)
+  claim every time: Int {
+    is_from(rules.reading_at(points, time, method, max_age), points)
   }
 }
