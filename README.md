@@ -85,7 +85,8 @@ The proofs are for series of Ints. Other types run the same code, and some are t
 - `aggregate` gives your function exactly the observations in each interval, stamps the result at the
   interval's end, and dates it by the newest of them.
 - `Series.new` sorts without losing a point or reordering equal times, and `Grid.new` has exactly the
-  times that you asked for.
+  times that you asked for. `Grid.covering` covers your times with no interval to spare. Each fails only
+  if the grid can't exist.
 - Adding or changing later points never alters what `:previous` gives for an earlier time, or an
   earlier interval's aggregate, if your function depends only on its arguments (proved.stet).
   That holds from your unsorted list, wherever the later points are in it, through `Series.new` and any
@@ -107,7 +108,7 @@ Only tested:
   other loops. test/scale.stet times each call on a million points, with long runs of gaps, fills and
   equal timestamps, and with empty and crowded intervals. Its limit is loose enough to miss a log factor.
 - That a program whose values hold a Map can add the package and be released (test/importer.sh).
-- The arithmetic of `linear` and `fraction`, and when `Grid.covering` fails.
+- The arithmetic of `linear` and `fraction`, and which error a grid fails with.
 
 The tests also compare each call with a slow model, and try random chains of calls for look-ahead and
 stale values.

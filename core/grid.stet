@@ -35,6 +35,13 @@ pub fn Grid.new(first: Int, last: Int, step: Int) -> Grid fails GridError {
 // The multiples of `step` that end the intervals in which the times `first` to `last` fall, such as
 // whole hours. It's empty if `last` is before `first`.
 pub fn Grid.covering(first: Int, last: Int, step: Int) -> Grid fails GridError {
+  claim if step <= 0 or last < first { fails == (step <= 0) }
+  claim if step > 0 and first <= last {
+    steps_to_end = last.ceil_div(step)
+    fails
+      == (steps_to_end * step > Int.max_value() or steps_to_end - first.ceil_div(step) >= 1 << 56)
+  }
+
   claim if succeeds { result.step == step and (result.size == 0) == (last < first) }
   claim if succeeds and first <= last {
     end = result.first + (result.size - 1) * step
@@ -50,6 +57,8 @@ pub fn Grid.covering(first: Int, last: Int, step: Int) -> Grid fails GridError {
 
 fn round_up(time: Int, step: Int) -> Int fails GridError {
   require step > 0
+  claim fails == (time.ceil_div(step) * step > Int.max_value())
+  claim if succeeds { result == time.ceil_div(step) * step }
   claim if succeeds { result % step == 0 and result - step < time <= result }
 
   past = time.floor_mod(step)
