@@ -83,7 +83,8 @@ The proofs are for series of Ints. Other types run the same code, and some are t
 - `join`, `resample` and `fill` give one answer for each item, grid time or point, and it's the one
   that the rules above describe (core/rules.stet). `fill` leaves alone every point that had a value.
 - `aggregate` gives your function exactly the observations in each interval, stamps the result at the
-  interval's end, and dates it by the newest of them.
+  interval's end, and dates it by the newest of them. On a covering grid, the intervals' counts add up
+  to the number of observations.
 - `Series.new` sorts without losing a point or reordering equal times, and `Grid.new` has exactly the
   times that you asked for. `Grid.covering` covers your times with no interval to spare. Each fails only
   if the grid can't exist.

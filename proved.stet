@@ -1,6 +1,6 @@
 // The harms that must never happen, proved of the package's real calls. This file has no
 // "pub module" line, so users can't import it.
-part proofs/chains, proofs/stable_order
+part proofs/chains, proofs/counting, proofs/stable_order
 
 import ./core/rules
 import ./timealign { Grid, MaxAge, Method, Point, Position, Reading, Series, join }
@@ -307,6 +307,30 @@ pub fn chains_never_refresh_a_value(points: List<Point<Int>>, steps: [Step]) -> 
   }
 
   series
+}
+
+fn counts(series: Series<Int>, grid: Grid) -> Series<Int> {
+  series.aggregate(grid, (values, _) => values.size)
+}
+
+spec fn total(counts: [Point<Int>]) -> Int {
+  counts.sum(each => if each.reading is :observed(count, _) { count } else { 0 })
+}
+
+// No observation falls between two intervals, or is counted in both.
+pub proof fn observations_count_once(series: Series<Int>, first: Int, last: Int, step: Int) {
+  require every each in series.points { first <= each.time <= last }
+
+  claim if Grid.covering(first, last, step) returns grid {
+    if counts(series, grid) returns counted {
+      total(counted.points) == series.points.count(each => each.reading is :observed(_, _))
+    }
+  }
+
+  if Grid.covering(first, last, step) returns grid and counts(series, grid) returns counted {
+    intervals_add_up(series.points, counted.points, grid.first - step, step)
+    all_are_inside(series.points, grid.first - step, grid.first - step + grid.size * step)
+  }
 }
 
 fn hold(before: Int, _after: Int, _position: Position) -> Int { before }
