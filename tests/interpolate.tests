@@ -44,3 +44,24 @@ test "linear doesn't overflow on the widest times and values" {
   middle = Position { before: Int.min_value(), time: 0, after: Int.max_value() }
   expect linear(-F64.max_value(), F64.max_value(), middle) == 0.0
 }
+
+test "linear starts from the earlier value, even if the rise is too large for a float" {
+  large = F64.from_bits(0x7fe0_0000_0000_0000)  // 2^1023
+  quarter = Position { before: 0, time: 1, after: 4 }
+  expect linear(-large, large, quarter) == -large / 2.0
+  expect linear(large, -large, quarter) == large / 2.0
+}
+
+test "linear is exact on a line through whole numbers" (
+  start: i32,
+  slope: i16,
+  behind: u8,
+  power: u8,
+) {
+  // The width is a power of two, so that the fraction is exact too.
+  width = 2 << Int(power % 8)
+  elapsed = 1 + Int(behind) % (width - 1)
+  position = Position { before: -7, time: elapsed - 7, after: width - 7 }
+  expect linear(F64(start), F64(Int(start) + Int(slope) * width), position)
+    == F64(Int(start) + Int(slope) * elapsed)
+}
