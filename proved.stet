@@ -16,6 +16,7 @@ pub proof fn sorting_ignores_the_future(a: List<Point<Int>>, b: List<Point<Int>>
 
   claim past(Series.new(a).points, now) == past(Series.new(b).points, now)
 
+  // Each side is then the insertion sort of the same earlier points.
   sorting_keeps_the_past(Series.new(a).points, a, now)
   sorting_keeps_the_past(Series.new(b).points, b, now)
 }
@@ -191,6 +192,7 @@ pub fn chains_ignore_the_future(
   }
 
   for step in steps {
+    // The two runs agree up to `now` after each call, and not only at the end.
     invariant if applies { past(left.points, now) == past(right.points, now) }
 
     spec left_before = left
@@ -293,6 +295,7 @@ pub fn chains_never_refresh_a_value(points: List<Point<Int>>, steps: [Step]) -> 
 
   var series = Series.new(points)
   for step in steps {
+    // Each call takes its values from the series before it, and so from the original points.
     invariant if applies {
       every each in series.points { is_from(each.reading, points) }
     }
@@ -329,7 +332,6 @@ pub proof fn observations_count_once(series: Series<Int>, first: Int, last: Int,
 
   if Grid.covering(first, last, step) returns grid and counts(series, grid) returns counted {
     intervals_add_up(series.points, counted.points, grid.first - step, step)
-    all_are_inside(series.points, grid.first - step, grid.first - step + grid.size * step)
   }
 }
 

@@ -78,15 +78,11 @@ pub fn points_at_any<T: Owned + Copy>(
   var order = List.filled_by(times.size, k => (times[k], k))
   sorting.sort_by_time(edit order, ((time, _)) => time)
   prove every entry in order { 0 <= entry.1 < times.size and entry.0 == times[entry.1] }
-  prove every k in 0..times.size {
-    any entry in order { entry.1 == k }
-  }
 
   found = points_at(points, order.map(((time, _)) => time), method, max_age)
 
   var rank = List.filled(times.size, 0)
   for place, (_, k) in order {
-    invariant rank.size == times.size
     invariant every i in 0..place {
       0 <= rank[order[i].1] < place and order[rank[order[i].1]].1 == order[i].1
     }
@@ -121,7 +117,6 @@ fn find_before<T: Owned>(
   // This goes backward because a point that's ruled out for one time is then ruled out for all that
   // are left, so no point is passed twice.
   for k in reverse 0..times.size {
-    invariant found.size == times.size and 0 <= end <= points.size
     invariant can_precede.calls.size <= (points.size - end) + (times.size - k)
 
     // The times that are done have their answers, and no point that was passed can serve the next.
@@ -132,7 +127,6 @@ fn find_before<T: Owned>(
 
     while end > 0 and not can_precede(points[end - 1], times[k], reach) {
       invariant every i in end..points.size { not rules.precedes(points[i], times[k], reach) }
-      invariant can_precede.calls.size <= (points.size - end) + (times.size - 1 - k)
 
       end -= 1
     }

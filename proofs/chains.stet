@@ -45,16 +45,6 @@ proof fn step_ignores_the_future(a: Series<Int>, b: Series<Int>, step: Step, now
   }
 }
 
-proof fn previous_agrees(a: Series<Int>, b: Series<Int>, shared: Size, now: Int, max_age: MaxAge?) {
-  require differ_only_later(a, b, shared, now)
-  claim every time: Int {
-    if time <= now {
-      rules.reading_at(a.points, time, :previous, max_age)
-        == rules.reading_at(b.points, time, :previous, max_age)
-    }
-  }
-}
-
 proof fn fill_agrees(a: Series<Int>, b: Series<Int>, shared: Size, now: Int, max_age: MaxAge?) {
   require differ_only_later(a, b, shared, now)
   claim if a.fill(:previous, max_age) returns left {
@@ -63,7 +53,6 @@ proof fn fill_agrees(a: Series<Int>, b: Series<Int>, shared: Size, now: Int, max
     }
   }
 
-  previous_agrees(a, b, shared, now, max_age)
   if a.fill(:previous, max_age) returns left and b.fill(:previous, max_age) returns right {
     agreeing_pasts_are_equal(left.points, right.points, now)
   }
@@ -84,7 +73,6 @@ proof fn resample_agrees(
     }
   }
 
-  previous_agrees(a, b, shared, now, max_age)
   if a.resample(grid, :previous, max_age) returns left
       and b.resample(grid, :previous, max_age) returns right {
     agreeing_pasts_are_equal(left.points, right.points, now)
@@ -106,7 +94,6 @@ proof fn join_agrees(
     }
   }
 
-  previous_agrees(a, b, shared, now, max_age)
   if joined(times, a, :previous, max_age) returns left
       and joined(times, b, :previous, max_age) returns right {
     agreeing_pasts_are_equal(left, right, now)
@@ -161,8 +148,6 @@ proof fn step_keeps_sources(series: Series<Int>, step: Step) {
 proof fn fill_keeps_sources(series: Series<Int>, method: Method<Int>, max_age: MaxAge?) {
   require method is not :interpolate(_)
   claim every each in series.fill(method, max_age).points { is_from(each.reading, series.points) }
-
-  lookups_keep_sources(series.points, method, max_age)
 }
 
 proof fn join_keeps_sources(
@@ -176,7 +161,6 @@ proof fn join_keeps_sources(
     every each in Series.new(rows).points { is_from(each.reading, series.points) }
   }
 
-  lookups_keep_sources(series.points, method, max_age)
   prove if joined(times, series, method, max_age) returns rows {
     every each in rows { is_from(each.reading, series.points) }
   }

@@ -24,12 +24,6 @@ proof fn neighbors_add_up(points: [Point<Int>], start: Int, middle: Int, end: In
     == rules.inside(points, start, middle).size + rules.inside(points, middle, end).size
 }
 
-proof fn all_are_inside(points: [Point<Int>], start: Int, end: Int) {
-  require every each in points { start < each.time <= end }
-  claim rules.inside(points, start, end).size
-    == points.count(each => each.reading is :observed(_, _))
-}
-
 proof fn each_has_a_value(points: [Point<Int>]) {
   require every each in points { each.reading is :observed(_, _) }
   claim rules.values_of(points).size == points.size

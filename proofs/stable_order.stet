@@ -56,19 +56,7 @@ proof fn origins_are_distinct(points: [Point<Int>], index: Int) {
   if points.last() is some(last) {
     rest = points[..points.size - 1]
     origins_are_distinct(rest, index)
-    inserting_counts(origins(rest), cut(by_insertion(rest), last.time), rest.size, index)
   }
-}
-
-proof fn inserting_counts(items: [Int], at: Int, item: Int, other: Int) {
-  require 0 <= at <= items.size
-  claim inserted(items, at, item).count_of(other) == items.count_of(other) + Int(item == other)
-
-  prove items == items[..at] + items[at..]
-
-  count_of_concat(items[..at], items[at..], other)
-  count_of_concat(items[..at], [item], other)
-  count_of_concat(items[..at] + [item], items[at..], other)
 }
 
 proof fn insertion_is_stable(points: [Point<Int>]) {
@@ -113,11 +101,6 @@ proof fn insertion_keeps_the_past(points: [Point<Int>], now: Int) {
     insertion_keeps_the_past(rest, now)
     insertion_sorts(rest)
     inserting_keeps_the_past(by_insertion(rest), last, now)
-    prove identical(
-      past(points, now),
-      if last.time <= now { past(rest, now) + [last] } else { past(rest, now) },
-    )
-    prove identical((past(rest, now) + [last])[..past(rest, now).size], past(rest, now))
   }
 }
 
@@ -131,11 +114,8 @@ proof fn inserting_keeps_the_past(sorted: [Point<Int>], point: Point<Int>, now: 
     if point.time <= now { inserted(known, cut(known, point.time), point) } else { known },
   )
 
-  prove rules.in_order(longer)
   past_is_a_prefix(sorted, now)
   past_is_a_prefix(longer, now)
-  prove cut(longer, now) == cut(sorted, now) + Int(point.time <= now)
-  prove if point.time <= now { cut(known, point.time) == cut(sorted, point.time) }
 }
 
 proof fn sorting_keeps_the_past(sorted: [Point<Int>], points: [Point<Int>], now: Int) {
