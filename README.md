@@ -80,39 +80,50 @@ A call on ten million sorted floats takes about half a second.
 ## What's proved
 The proofs are for series of Ints. Other types run the same code, and some are tested.
 
+**Each call's answer** (beside its code)
 - `join`, `resample` and `fill` give one answer for each item, grid time or point, and it's the one
   that the rules above describe (core/rules.stet). `fill` leaves alone every point that had a value.
 - `aggregate` gives your function exactly the observations in each interval, stamps the result at the
-  interval's end, and dates it by the newest of them. On a covering grid, the intervals' counts add up
-  to the number of observations.
-- `Series.new` sorts without losing a point or reordering equal times, and `Grid.new` has exactly the
-  times that you asked for. `Grid.covering` covers your times with no interval to spare. Each fails only
-  if the grid can't exist.
-- Adding or changing later points never alters what `:previous` gives for an earlier time, or an
-  earlier interval's aggregate, if your function depends only on its arguments (proved.stet).
-  That holds from your unsorted list, wherever the later points are in it, through `Series.new` and any
-  chain of `aggregate` and of `join`, `resample` and `fill` by `:previous`, with the same grids and items.
-- The answer for a time doesn't depend on your other items, or on how far the grid goes on.
-- No value that `join`, `resample` or `fill` looks up is older than `max_age`. Its sources are ones
-  that the input had, and it's marked observed only if the input has that observation at that time.
-- After any chain of `join`, `resample` and `fill` that doesn't interpolate, each value still has the
-  sources that it had in your list, so it's no fresher.
+  interval's end, and dates it by the newest of them.
+- `Series.new` sorts without losing a point or reordering equal times.
+- `Grid.new` has exactly the times that you asked for, and `Grid.covering` has no interval to spare.
+  They fail only if the step is below 1, or the grid would pass 2^56 times or the largest Int.
 - `observed` and `gap` make the points that you asked for. `reading.value()` and `reading.sources()`
   give what the reading holds, and are none only if it's missing.
-- On sorted input, equal timestamps included, no call uses the package's sort. A lookup's search
-  examines at most `points + times` points in each direction. `aggregate` examines at most
-  `points + intervals + 1` to find its intervals, and `points` to gather them (linear_cost.stet).
-- `Series.new`, `join`, `resample`, `fill` and `aggregate` never panic, given functions that don't.
 
-Only tested:
-- That the rest of the work on sorted input is linear too, since the counts above leave out copies and
-  other loops. test/scale.stet times each call on a million points, with long runs of gaps, fills and
-  equal timestamps, and with empty and crowded intervals. Its limit is loose enough to miss a log factor.
+**What can't go wrong** (proved.stet)
+- Adding or changing later points never alters the result for an earlier time. That holds from your
+  unsorted list, through `Series.new` and any chain of `aggregate` and of `join`, `resample` and `fill`
+  by `:previous`. The chain has to keep the same grids and items, and your summary has to depend only on
+  its arguments.
+- In one call, the answer for a time doesn't depend on your other items, or on where the grid ends.
+- No value that `join`, `resample` or `fill` looks up is older than `max_age`. Its sources are ones
+  that the input had, and it's marked observed only if the input has that observation at that time.
+- After any chain of those three that doesn't interpolate, each value still has the sources that it had
+  in your list, so it's no fresher.
+- On a `Grid.covering` of all your points, the intervals' counts add up to the number of observations.
+- `Series.new`, `join`, `resample`, `fill` and `aggregate` never panic, given enough memory and
+  functions that don't.
+
+**Cost on sorted input,** equal timestamps included (linear_cost.stet)
+- No call uses `sort_by_time`, the package's one sort. A change that called one of std's sorts directly
+  would get past this proof.
+- A lookup's search tests at most `points + times` points in each direction. `aggregate` tests at most
+  `points + intervals + 1` to find its intervals, and gathers at most `points`. Copies and other loops
+  aren't counted.
+
+## What's only tested
+- That the rest of the work on sorted input is linear. test/scale.stet times each call on a million
+  points, with long runs of gaps, fills and equal timestamps, and with empty and crowded intervals. Its
+  limit catches quadratic work, but not a factor of log n.
+- That a whole chain which interpolates or aggregates makes no value fresh. Each of its calls is proved.
 - That a program whose values hold a Map can add the package and be released (test/importer.sh).
-- The arithmetic of `linear` and `fraction`, and which error a grid fails with.
+- The arithmetic of `linear` and `fraction`, which error a grid fails with, and that a failure in your
+  summary function reaches you.
 
 The tests also compare each call with a slow model, and try random chains of calls for look-ahead and
 stale values.
 
-Checked at run time, with a panic: a `max_age` that's negative, and a `Point`, `Sources` or `Position`
-that you build by hand with its times out of order.
+## What's checked at run time
+These panic: a `max_age` that's negative, and a `Point`, `Sources` or `Position` that you build by hand
+with its times out of order. The package also checks, on each call, that its own lists are in order.
