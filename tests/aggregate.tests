@@ -25,6 +25,18 @@ test "aggregating doesn't make a value fresh, even twice" {
   expect at(wider, 61, :previous, 59) == :missing
 }
 
+test "next gives the summary that's stamped next, however early its observations were" {
+  grid = Grid.new(10, 30, step: 10)
+  bars = totals(series_of([(1, 100), (11, 200), (21, 300)]), grid)
+  expect bars.resample(grid, :next, max_age: none).points == bars.points
+  expect at(bars, 5, :next, none) == carried(100, 1)
+
+  // The limit still counts from the newest observation.
+  expect at(bars, 10, :next, 9) == :observed(100, 1)
+  expect at(bars, 10, :next, 8) == carried(200, 11)
+  expect at(bars, 30, :next, 8) == :missing
+}
+
 test "fills aren't counted" {
   series =
     Series<Int>.new([observed(9, 5), gap(9), gap(10), gap(11)]).fill(:previous, max_age: none)
