@@ -269,6 +269,76 @@ pub proof fn results_are_honest(
   }
 }
 
+// Whether the point has a value, and is where the method looks for one to use unchanged.
+spec fn is_in_sight(point: Point<Int>, time: Int, method: Method<Int>) -> Bool {
+  is_on_the_side = match method {
+    :previous => point.time <= time
+    :next => point.time >= time
+    :nearest => true
+    :interpolate(_) => point.time == time
+  }
+
+  is_on_the_side and point.reading is not :missing
+}
+
+// If an observation or an aggregate is closer to `time` than any other value in sight, and isn't
+// too old, the reading has its value.
+spec fn skips_nothing(
+  reading: Reading<Int>,
+  time: Int,
+  points: [Point<Int>],
+  method: Method<Int>,
+  max_age: MaxAge?,
+) -> Bool {
+  every i, each in points {
+    is_closest = is_in_sight(each, time, method) and every j, other in points {
+      if j != i and is_in_sight(other, time, method) {
+        (each.time - time).abs() < (other.time - time).abs()
+      }
+    }
+
+    if is_closest and each.reading is :observed(value, at) {
+      is_too_old = max_age is some(limit) and (time - at).abs() > limit
+      is_too_old or reading.value() == value
+    }
+  }
+}
+
+// The laws above would allow a lookup that gave nothing, or a fresh value from the wrong point.
+pub proof fn closest_value_is_used(
+  series: Series<Int>,
+  method: Method<Int>,
+  max_age: MaxAge?,
+  times: [Int],
+  grid: Grid,
+) {
+  claim every row in join(times, each => each, series, method, max_age) {
+    skips_nothing(row.reading, row.item, series.points, method, max_age)
+  }
+
+  claim if series.resample(grid, method, max_age) returns regular {
+    every each in regular.points {
+      skips_nothing(each.reading, each.time, series.points, method, max_age)
+    }
+  }
+
+  claim every k, each in series.fill(method, max_age).points {
+    if series.points[k].reading is :missing {
+      skips_nothing(each.reading, each.time, series.points, method, max_age)
+    }
+  }
+
+  prove every time: Int {
+    skips_nothing(
+      rules.reading_at(series.points, time, method, max_age),
+      time,
+      series.points,
+      method,
+      max_age,
+    )
+  }
+}
+
 // Whether one of the points has this value, from the same observations.
 spec fn is_from(reading: Reading<Int>, points: [Point<Int>]) -> Bool {
   reading is :missing
