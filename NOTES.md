@@ -25,11 +25,13 @@
 ## Other rules that a user would notice
 - Lookups pass over missing points, so a gap doesn't hide the value before it.
 - "Previous", "next" and "nearest" go by the points' own times, and the limit goes by their sources.
-  If the point on one side is too old, the lookup doesn't go on to one further away.
+  If the previous point's value was observed too long before the time, or the next point's too long
+  after it, the lookup doesn't go on to one further away.
 - Interpolation between fills or aggregates runs between their own times, and its sources span theirs.
 - A gap that shares its time with an observation is marked filled when it gets that value.
-- An aggregate whose newest observation is older than `max_age` is missing, even at its own stamp.
-  `:next` passes over one whose observations were all before the time asked for.
+- An aggregate whose newest observation is older than `max_age` isn't used, even at its own stamp.
+  There `:previous` and `:interpolate` give nothing, and `:next` and `:nearest` go on to a later value
+  if that's within the limit.
 - A grid is empty if `last` is before `first`. It's refused if its step is below 1, if it would have
   more than 2^56 times, or if it would end after the largest Int. Results are held in memory, so check
   `grid.size` if the bounds come from outside.

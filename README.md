@@ -99,6 +99,8 @@ The proofs are for series of Ints. Other types run the same code, and some are t
 - In one call, the answer for a time doesn't depend on your other items, or on where the grid ends.
 - No value that `join`, `resample` or `fill` looks up is older than `max_age`. Its sources are ones
   that the input had, and it's marked observed only if the input has that observation at that time.
+- If the closest value on the side that you asked for is an observation or an aggregate, with no tie,
+  and it's within `max_age`, that's the value you get.
 - After any chain of those three that doesn't interpolate, each value still has the sources that it had
   in your list, so it's no fresher.
 - On a `Grid.covering` of all your points, the intervals' counts add up to the number of observations.

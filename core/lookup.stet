@@ -137,7 +137,8 @@ fn find_before<T: Owned>(
   found
 }
 
-// The mirror image of find_before.
+// The mirror image of find_before, except that it also meets aggregates whose observations came
+// before the time. It only passes over those that are too old.
 fn find_after<T: Owned>(points: [Point<T>], times: [Int], reach: i128, limit: i128) -> List<Size?> {
   require times.is_sorted()
   claim result.size == times.size
@@ -149,11 +150,11 @@ fn find_after<T: Owned>(points: [Point<T>], times: [Int], reach: i128, limit: i1
     // The times that are done have their answers, and no point that was passed can serve the next.
     invariant every j in 0..k { found[j] == rules.after(points, times[j], reach, limit) }
     invariant if k < times.size {
-      every i in 0..start { not rules.follows(points[i], times[k], reach) }
+      every i in 0..start { not rules.follows(points[i], times[k], reach, limit) }
     }
 
-    while start < points.size and not can_follow(points[start], times[k], reach) {
-      invariant every i in 0..start { not rules.follows(points[i], times[k], reach) }
+    while start < points.size and not can_follow(points[start], times[k], reach, limit) {
+      invariant every i in 0..start { not rules.follows(points[i], times[k], reach, limit) }
 
       start += 1
     }
@@ -170,10 +171,11 @@ fn can_precede<T: Owned>(point: Point<T>, time: Int, reach: i128) -> Bool {
     and i128(sources.last) - i128(time) <= reach
 }
 
-fn can_follow<T: Owned>(point: Point<T>, time: Int, reach: i128) -> Bool {
+fn can_follow<T: Owned>(point: Point<T>, time: Int, reach: i128, limit: i128) -> Bool {
+  allowed = if point.reading is :filled(_, _) { reach } else { limit }
   point.time >= time
     and point.reading.sources() is some(sources)
-    and i128(time) - i128(sources.first) <= reach
+    and i128(time) - i128(sources.first) <= allowed
 }
 
 fn is_fresh<T: Owned>(point: Point<T>, time: Int, limit: i128) -> Bool {

@@ -35,8 +35,10 @@ pub spec fn precedes<T: Owned>(point: Point<T>, time: Int, reach: Int) -> Bool {
   point.time <= time and comes_by(point.reading, time + reach)
 }
 
-pub spec fn follows<T: Owned>(point: Point<T>, time: Int, reach: Int) -> Bool {
-  point.time >= time and comes_since(point.reading, time - reach)
+// An aggregate is stamped after its observations, so `reach` is only for fills.
+pub spec fn follows<T: Owned>(point: Point<T>, time: Int, reach: Int, limit: Int) -> Bool {
+  earliest = if point.reading is :filled(_, _) { time - reach } else { time - limit }
+  point.time >= time and comes_since(point.reading, earliest)
 }
 
 pub spec fn before<T: Owned>(points: [Point<T>], time: Int, reach: Int, limit: Int) -> Int? {
@@ -45,7 +47,7 @@ pub spec fn before<T: Owned>(points: [Point<T>], time: Int, reach: Int, limit: I
 }
 
 pub spec fn after<T: Owned>(points: [Point<T>], time: Int, reach: Int, limit: Int) -> Int? {
-  at = try points.find_where(point => follows(point, time, reach))
+  at = try points.find_where(point => follows(point, time, reach, limit))
   if is_within(points[at].reading, time, limit) { at } else { none }
 }
 

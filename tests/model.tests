@@ -64,7 +64,8 @@ pub fn reading_at(
   limit = max_age else 1000
   reach = if method is :previous | :next { 0 } else { limit }
   before = if_fresh(known.last_where(k => k.time <= time and k.last <= time + reach), time, limit)
-  after = if_fresh(known.first_where(k => k.time >= time and k.first >= time - reach), time, limit)
+  later = known.filter(k => k.time >= time and k.first >= time - limit)
+  after = if_fresh(later.first_where(k => k.is_observed or k.first >= time - reach), time, limit)
   match method {
     :previous => moved(before, time)
     :next => moved(after, time)
