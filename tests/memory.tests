@@ -1,19 +1,78 @@
 // A call's memory has to be in proportion to its input and output, even if values differ in size.
 import tasks
-import timealign { Point, Series, observed }
+import timealign { Grid, Method, Point, Position, Reading, Series, join, observed }
+import ./model { Entry, Limit, Tick, points_of }
 
 const small = "a"
+const large_size = 32 << 10
 
-// One copy of this is a sixty-fourth of the limit below.
-fn large() -> Text { "x".repeat(256 << 10) }
+// How many points each generated entry stands for.
+const crowd = 100
 
-// The test fails if `count_points` uses more than 16 MB.
-fn in_little_memory(count_points: concurrent fn() -> Int) -> Int {
-  tasks.isolated(limits: tasks.Limits { memory: 16 << 20 }, count_points)
+// The test fails if `count` uses more than `limit` bytes.
+fn within_memory(limit: Int, count: concurrent fn() -> Int) -> Int {
+  tasks.isolated(limits: tasks.Limits { memory: limit }, count)
 }
 
 test "fill doesn't copy a value for points that have their own" {
-  points = List.filled_by(1000, _ => observed<Text>(0, small)) + [observed(0, large())]
-  series = Series.new(points)
-  expect in_little_memory(() => series.fill(:previous, max_age: none).points.size) == 1001
+  large = "x".repeat(256 << 10)
+  series = Series.new(List.filled_by(1000, _ => observed<Text>(0, small)) + [observed(0, large)])
+  expect within_memory(16 << 20, () => series.fill(:previous, max_age: none).points.size) == 1001
+}
+
+type Call = join | resample | fill | aggregate
+type Entries = List<Entry> where it.size <= 4
+
+fn hold(before: Text, _after: Text, _position: Position) -> Text { before }
+
+// Many small values of each entry's kind, and one marked value, which comes last among its ties.
+fn crowded(entries: [Entry], time: Int, marked: Text) -> Series<Text> {
+  points = points_of(entries).flat_map(point => {
+    reading: Reading<Text> = match point.reading {
+      :observed(_, at) => :observed(small, at)
+      :filled(_, sources) => :filled(small, sources)
+      :missing => :missing
+    }
+
+    List.filled(crowd, Point { time: point.time, reading })
+  })
+
+  Series.new(points + [observed(time, marked)])
+}
+
+// Makes the call, and counts the marked values in its result.
+fn marked_in_result(series: Series<Text>, call: Call, method: Method<Text>, limit: Limit?) -> Int {
+  grid = Grid.new(-12, 12, step: 1) catch _ { panic("it's a valid grid") }
+  points = match call {
+    :join => {
+      rows = join(series.points.map(point => point.time), time => time, series, method, limit)
+      return rows.count(row => is_marked(row.reading))
+    }
+    :resample => series.resample(grid, method, limit).points
+    :fill => series.fill(method, limit).points
+    :aggregate => series.aggregate(grid, (values, _) => values[values.size - 1]).points
+  }
+
+  points.count(point => is_marked(point.reading))
+}
+
+fn is_marked(reading: Reading<Text>) -> Bool { reading.value() is some(value) and value != small }
+
+test "no call holds many more copies of a value than it returns" (
+  entries: Entries,
+  time: Tick,
+  limit: Limit?,
+) {
+  light = crowded(entries, time, "x")
+  heavy = crowded(entries, time, "x".repeat(large_size))
+  methods: [Method<Text>; 4] = [:previous, :next, :nearest, :interpolate(hold)]
+  for call in Call.all {
+    for method in methods {
+      returned = marked_in_result(light, call, method, limit)
+
+      // The first part is room for the small values, and is a third of one crowd of large ones.
+      allowed = (1 << 20) + 3 * returned * large_size
+      expect within_memory(allowed, () => marked_in_result(heavy, call, method, limit)) == returned
+    }
+  }
 }
