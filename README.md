@@ -118,6 +118,7 @@ The proofs are for series of Ints. Other types run the same code, and some are t
 - That the rest of the work on sorted input is linear. test/scale.stet times each call on a million
   points, with long runs of gaps, fills and equal timestamps, and with empty and crowded intervals. Its
   limit catches quadratic work, but not a factor of log n.
+- That a call holds at most a few copies of a value for each time that it returns it.
 - That a whole chain which interpolates or aggregates makes no value fresh. Each of its calls is proved.
 - That a program whose values hold a Map can add the package and be released (test/importer.sh).
 - The arithmetic of `linear` and `fraction`, which error a grid fails with, and that a failure in your

@@ -81,17 +81,25 @@ pub fn Series.fill<T: Owned + Copy>(self, method: Method<T>, max_age: MaxAge?) -
     }
   }
 
-  found = lookup.points_at(@points, @points.map(each => each.time), method, max_age)
+  // Only the gaps are looked up, since each answer is a copy of a value that may be large.
+  gaps = point.find_gaps(@points)
+  found = lookup.points_at(@points, gaps.map(k => @points[k].time), method, max_age)
 
-  // A gap is marked as filled even if an observation shares its time, or an aggregate would count
-  // that observation twice.
-  points = List.filled_by(@points.size, k => {
-    if @points[k].reading is :missing {
-      Point { time: @points[k].time, reading: found[k].reading.as_fill() }
-    } else {
-      @points[k]
+  var points = copy @points
+  for done, k in gaps {
+    // The gaps that have been passed have their answers, and no other point has changed.
+    invariant points.size == @points.size
+    invariant every i in 0..done {
+      points[gaps[i]].time == found[i].time
+        and identical(points[gaps[i]].reading, rules.marked_filled(found[i].reading))
     }
-  })
+
+    invariant every i, each in @points { each.reading is :missing or identical(points[i], each) }
+
+    // A gap is marked as filled even if an observation shares its time, or an aggregate would count
+    // that observation twice.
+    points[k] = Point { time: @points[k].time, reading: found[done].reading.as_fill() }
+  }
 
   Series { points }
 }
