@@ -65,3 +65,11 @@ test "linear is exact on a line through whole numbers" (
   expect linear(F64(start), F64(Int(start) + Int(slope) * width), position)
     == F64(Int(start) + Int(slope) * elapsed)
 }
+
+test "linear doesn't pass its end when the time is just short of a distant point" {
+  // This is one nanosecond before the end of a gap of 417 days.
+  last_moment = Position { before: 0, time: (1 << 55) - 1, after: 1 << 55 }
+  expect linear(100.0, 0.1, last_moment) >= 0.1
+  expect linear(F64.from_bits(0x7ca8_0000_0000_0000), F64.max_value(), last_moment).is_finite()
+  expect linear(F64.infinity(), F64.infinity(), last_moment) == F64.infinity()
+}
