@@ -73,3 +73,25 @@ test "linear doesn't pass its end when the time is just short of a distant point
   expect linear(F64.from_bits(0x7ca8_0000_0000_0000), F64.max_value(), last_moment).is_finite()
   expect linear(F64.infinity(), F64.infinity(), last_moment) == F64.infinity()
 }
+
+// Any distance, with small and huge ones equally likely.
+fn distance(bits: u64, shift: u8) -> Int { max(Int(bits >> (1 + Int(shift % 63))), 1) }
+
+test "linear stays between any two finite values" (
+  before: F64,
+  after: F64,
+  behind: u64,
+  ahead: u64,
+  shifts: (u8, u8),
+) {
+  position = Position {
+    before: -distance(behind, shifts.0),
+    time: 0,
+    after: distance(ahead, shifts.1),
+  }
+
+  expect 0.0 < position.fraction() < 1.0
+  if before.is_finite() and after.is_finite() {
+    expect min(before, after) <= linear(before, after, position) <= max(before, after)
+  }
+}
