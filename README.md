@@ -121,8 +121,8 @@ The proofs are for series of Ints. Other types run the same code, and some are t
 - That a call holds at most a few copies of a value for each time that it returns it.
 - That a whole chain which interpolates or aggregates makes no value fresh. Each of its calls is proved.
 - That a program whose values hold a Map can add the package and be released (test/importer.sh).
-- The arithmetic of `linear` and `fraction`, which error a grid fails with, and that a failure in your
-  summary function reaches you.
+- The arithmetic of `linear` and `fraction`, and that `linear` stays between two finite values.
+- Which error a grid fails with, and that a failure in your summary function reaches you.
 
 The tests also compare each call with a slow model, and try random chains of calls for look-ahead and
 stale values.

@@ -13,10 +13,15 @@ pub type Method<T: Owned> = previous | next | nearest | interpolate(fn(T, T, Pos
 // The time to interpolate at, and the times of the points on either side of it.
 pub data Position { before: Int, time: Int, after: Int } where before < time < after
 
-// How far along the time is, from 0 at the earlier point to 1 at the later one.
+const largest_below_one = 1.0 - F64.epsilon() / 2.0
+
+// How far along the time is, from 0 at the earlier point to 1 at the later one. It's never either.
 pub fn Position.fraction(self) -> F64 {
   // The differences are taken first, since a float can't hold a time in nanoseconds exactly.
-  F64(u64(i128(@time) - i128(@before))) / F64(u64(i128(@after) - i128(@before)))
+  rounded = F64(u64(i128(@time) - i128(@before))) / F64(u64(i128(@after) - i128(@before)))
+
+  // That can be 1 in a gap wider than 2^53, and then a line could round past its end.
+  min(rounded, largest_below_one)
 }
 
 // One point for each of `times`. Both lists have to be in order of time.
