@@ -218,10 +218,9 @@ fn interpolate<T: Owned + Copy>(
 ) -> Point<T> {
   if before is some(earlier) and after is some(later) and earlier.time < time < later.time {
     position = Position { before: earlier.time, time, after: later.time }
-    return Point {
-      time,
-      reading: blend_readings(earlier.reading, later.reading, position, blend) else :missing,
-    }
+    reading = blend_readings(earlier.reading, later.reading, position, blend)
+      else panic("a search only finds points that have values")
+    return Point { time, reading }
   }
 
   if before is some(earlier) and earlier.time == time { return earlier }
