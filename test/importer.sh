@@ -1,8 +1,8 @@
 #!/bin/sh
 # Releases programs that add this package as a user would, and whose values hold a Map.
 #
-# A user's release may prove the package's claims again for their own types, and those proofs can
-# fail where the ones here pass. That happened once, because of a `proved require` in the lookups.
+# A user's release may prove the package's claims again, for their own types and for the functions
+# that they interpolate with, and those proofs can fail where the ones here pass.
 set -eu
 
 package=$PWD
@@ -14,17 +14,20 @@ stet new app tool empty > /dev/null
 cd app
 stet add "$package" local/timealign > /dev/null
 
-cat > "$work/imports" <<'END'
-import local/timealign { Grid, Position, Reading, Series, gap, join, observed }
+# Releases a program that makes every call. It has the `must` line $1 and the declaration $4, and
+# resampling by the method $2 has to give $3.
+release() {
+  echo "Releasing a program that resamples by $2, with the line '$1'"
+  cat > src/main.stet <<END
+import local/timealign { Grid, Reading, Series, gap, join, observed }
 
-END
+$1
 
-cat > "$work/program" <<'END'
 data Book { depth: Map<Text, Int> }
 
 fn book(bids: Int) -> Book { Book { depth: Map<Text, Int>.of_pairs([("bids", bids)]) } }
 
-fn hold(before: Book, _after: Book, _position: Position) -> Book { before }
+$4
 
 fn bids(reading: Reading<Book>) -> Int? {
   found = try reading.value()
@@ -40,30 +43,22 @@ fn main() {
   grid = Grid.new(0, 10, step: 5)
   rows = join([9, 2], time => time, books, :previous, max_age: 5)
   Console.print("{rows.filter_map(row => bids(row.reading))}")
-  show(books.resample(grid, :interpolate(hold), max_age: none))
+  show(books.resample(grid, $2, max_age: none))
   show(books.fill(:next, max_age: none))
-  show(books.aggregate(grid, (values, _) => values.last() else panic("it's never empty")))
+  show(books.aggregate(grid, (values, _) => values[values.size - 1]))
 }
 END
 
-cat > "$work/expected" <<'END'
-[2, 1]
-[1]
-[1, 2, 2]
-[1, 2]
-END
-
-# The cache is left out, since it can keep a proof that a user's machine wouldn't find.
-release() {
-  echo "Releasing $1"
+  # The cache is left out, since it can keep a proof that a user's machine wouldn't find.
   stet release --fresh
   out/main > "$work/printed"
-  diff "$work/expected" "$work/printed"
+  printf '%s\n' '[2, 1]' "$3" '[1, 2, 2]' '[1, 2]' | diff - "$work/printed"
 }
 
-cat "$work/imports" "$work/program" > src/main.stet
-release "a program that has no claims"
+hold='fn hold(before: Book, _after: Book, _position: timealign.Position) -> Book { before }'
 
-# The `must` line makes the release prove, for Book, the package's claims that it needs.
-printf 'must only panic explicitly\n\n' | cat "$work/imports" - "$work/program" > src/main.stet
-release "a program that relies on the package's claims"
+# A `must` line makes the release prove, for Book, the package's claims that it needs.
+for rule in '' 'must only panic explicitly' 'must not panic'; do
+  release "$rule" ':interpolate(hold)' '[1]' "$hold"
+  release "$rule" ':previous' '[1, 2]' ''
+done
