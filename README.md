@@ -120,7 +120,8 @@ The proofs are for series of Ints. Other types run the same code, and some are t
   limit catches quadratic work, but not a factor of log n.
 - That a call holds at most a few copies of a value for each time that it returns it.
 - That a whole chain which interpolates or aggregates makes no value fresh. Each of its calls is proved.
-- That a program whose values hold a Map can add the package and be released (test/importer.sh).
+- That a program can add the package and be released, even if it says `must not panic`, or its values
+  hold a Map (test/backtest.sh and test/importer.sh).
 - The arithmetic of `linear` and `fraction`, and that `linear` stays between two finite values.
 - Which error a grid fails with, and that a failure in your summary function reaches you.
 

@@ -38,6 +38,10 @@ pub fn points_at<T: Owned + Copy>(
       and identical(result[k].reading, rules.reading_at(points, times[k], method, max_age))
   }
 
+  // A user's release proves the claims above for each function that their program interpolates
+  // with, and gets stuck if there's none. This makes sure that there's one (test/backtest.sh).
+  _ = Method<T>.interpolate(keep_earlier)
+
   limit = limit_of(max_age)
   match method {
     :previous => {
@@ -65,6 +69,8 @@ pub fn points_at<T: Owned + Copy>(
     }
   }
 }
+
+fn keep_earlier<T: Owned + Copy>(earlier: T, _later: T, _position: Position) -> T { earlier }
 
 // The same, for times in any order.
 pub fn points_at_any<T: Owned + Copy>(
