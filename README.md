@@ -103,6 +103,8 @@ The proofs are for series of Ints. Other types run the same code, and some are t
   and it's within `max_age`, that's the value you get.
 - After any chain of those three that doesn't interpolate, each value still has the sources that it had
   in your list, so it's no fresher.
+- After any chain at all, an interpolated value's sources still span both of its ends, and an aggregate
+  is dated by its newest observation. That's proved for a series whose values are their own times.
 - On a `Grid.covering` of all your points, the intervals' counts add up to the number of observations.
 - `Series.new`, `join`, `resample`, `fill` and `aggregate` never panic, given enough memory and
   functions that don't.
@@ -119,7 +121,6 @@ The proofs are for series of Ints. Other types run the same code, and some are t
   points, with long runs of gaps, fills and equal timestamps, and with empty and crowded intervals. Its
   limit catches quadratic work, but not a factor of log n.
 - That a call holds at most a few copies of a value for each time that it returns it.
-- That a whole chain which interpolates or aggregates makes no value fresh. Each of its calls is proved.
 - That a program can add the package and be released, even if it says `must not panic`, or its values
   hold a Map (test/backtest.sh and test/importer.sh).
 - The arithmetic of `linear` and `fraction`, and that `linear` stays between two finite values.

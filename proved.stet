@@ -1,6 +1,6 @@
 // The harms that must never happen, proved of the package's real calls. This file has no
 // "pub module" line, so users can't import it.
-part proofs/chains, proofs/counting, proofs/stable_order
+part proofs/ages, proofs/chains, proofs/counting, proofs/stable_order
 
 import ./core/rules
 import ./timealign { Grid, MaxAge, Method, Point, Position, Reading, Series, join }
@@ -377,6 +377,60 @@ pub fn chains_never_refresh_a_value(points: List<Point<Int>>, steps: [Step]) -> 
     } by {
       step_keeps_sources(before, step)
     }
+  }
+
+  series
+}
+
+// Whether the value, taken as a time, is within the reading's sources. An observation's is exact.
+spec fn shows_its_age(reading: Reading<Int>) -> Bool {
+  match reading {
+    :observed(value, at) => value == at
+    :filled(value, sources) => sources.first <= value <= sources.last
+    :missing => true
+  }
+}
+
+spec fn all_show_their_age(points: [Point<Int>]) -> Bool {
+  every each in points { shows_its_age(each.reading) }
+}
+
+spec fn stays_between(method: Method<Int>) -> Bool {
+  :interpolate(blend) = method else return true
+  every a: Int, b: Int, position: Position { min(a, b) <= blend(a, b, position) <= max(a, b) }
+}
+
+// Like `apply`, but every summary is the newest time, since that's what an aggregate is dated by.
+fn apply_to_clock(series: Series<Int>, step: Step) -> Series<Int> {
+  if step is :aggregate(grid, _) { newest_times(series, grid) } else { apply(series, step) }
+}
+
+fn newest_times(series: Series<Int>, grid: Grid) -> Series<Int> {
+  series.aggregate(grid, (values, _) => values.max() else panic("it's never empty"))
+}
+
+spec fn blends_between(step: Step) -> Bool {
+  match step {
+    :fill(method, _) | :resample(_, method, _) | :join(_, method, _) => stays_between(method)
+    :aggregate(_, _) => true
+  }
+}
+
+// The same for chains that interpolate and aggregate, which make new values. Here the series is of
+// a clock, so each value is its own true date. That may be either end of an interpolation, and the
+// sources always include it.
+pub fn chains_never_misdate_a_value(points: List<Point<Int>>, steps: [Step]) -> Series<Int> {
+  spec applies = all_show_their_age(points) and every step in steps { blends_between(step) }
+  claim if applies { all_show_their_age(result.points) }
+
+  var series = Series.new(points)
+  for step in steps {
+    // The sources are right after each call, and not only at the end.
+    invariant if applies { all_show_their_age(series.points) }
+
+    spec before = series
+    series = apply_to_clock(series, step)
+    prove if applies { all_show_their_age(series.points) } by { step_shows_ages(before, step) }
   }
 
   series
