@@ -66,13 +66,17 @@ interpolation. `at` is the point's own time, or for an aggregate that of its new
 `after`, and `fraction()`.
 
 - **`max_age`** is how far from the time a value's original observations may be, inclusive, or `none`
-  for no limit. It applies to both ends of an interpolation. A negative one panics, so check a number
-  from outside with `MaxAge.of(n)`.
+  for no limit. It applies to both ends of an interpolation. For an aggregate it applies only to the
+  newest observation, so a summary such as an opening price may be older than the limit.
+- **A negative `max_age` panics.** Check a number from outside with `MaxAge.of(n) else fail …`. Don't
+  leave out the `else`: `MaxAge.of(-1)` is `none`, which means no limit.
 - **Unsorted input** is accepted, at the cost of a sort. Points with equal times are all kept, in the
   order given, and an aggregate counts each of them.
 - **Calls can be chained.** A fill keeps its sources, so it never gets fresher. `:previous` passes over
   a fill that came from after the time asked for, and `:next` over one that came from before it.
-  `aggregate` leaves fills out.
+  `aggregate` leaves fills out. Keep every call of a backtest backward: after one that looks ahead,
+  `:previous` still gives nothing that was observed later, but which value it finds can depend on later
+  points, and it may be the summary of an interval that hasn't ended.
 - **Values are copied** into results, so wrap large ones in `Frozen.of`.
 
 A call on ten million sorted floats takes about half a second.
@@ -97,14 +101,14 @@ The proofs are for series of Ints. Other types run the same code, and some are t
   by `:previous`. The chain has to keep the same grids and items, and your summary has to depend only on
   its arguments.
 - In one call, the answer for a time doesn't depend on your other items, or on where the grid ends.
-- No value that `join`, `resample` or `fill` looks up is older than `max_age`. Its sources are ones
+- Each value that `join`, `resample` or `fill` looks up has its sources within `max_age`. They're ones
   that the input had, and it's marked observed only if the input has that observation at that time.
 - If the closest value on the side that you asked for is an observation or an aggregate, with no tie,
   and it's within `max_age`, that's the value you get.
 - After any chain of those three that doesn't interpolate, each value still has the sources that it had
   in your list, so it's no fresher.
-- After any chain at all, an interpolated value's sources still span both of its ends, and an aggregate
-  is dated by its newest observation. That's proved for a series whose values are their own times.
+- After any chain of all four calls, an interpolated value's sources still span both of its ends, and an
+  aggregate is dated by its newest observation. That's proved for a series whose values are their times.
 - On a `Grid.covering` of all your points, the intervals' counts add up to the number of observations.
 - `Series.new`, `join`, `resample`, `fill` and `aggregate` never panic, given enough memory and
   functions that don't.
