@@ -108,7 +108,8 @@ The proofs are for series of Ints. Other types run the same code, and some are t
 - After any chain of those three that doesn't interpolate, each value still has the sources that it had
   in your list, so it's no fresher.
 - After any chain of all four calls, an interpolated value's sources still span both of its ends, and an
-  aggregate is dated by its newest observation. That's proved for a series whose values are their times.
+  aggregate is dated by its newest observation. That's proved for a series whose values are their times,
+  with the largest as each summary.
 - On a `Grid.covering` of all your points, the intervals' counts add up to the number of observations.
 - `Series.new`, `join`, `resample`, `fill` and `aggregate` never panic, given enough memory and
   functions that don't.

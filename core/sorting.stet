@@ -10,9 +10,9 @@ pub fn sort_by_time<T: Owned>(edit items: [T], time_of: fn(T) -> Int) {
   items.sort_by_int(time_of)
 }
 
-// The prover can find this by itself for Ints, but only just, and not for values that hold a Map.
 pub proof fn unmoved_points_keep_ties<T: Owned>(points: [Point<T>]) {
   claim keeps_ties(points, points, (a, b) => a.time < b.time)
 
+  // The prover can do without this for Ints, but only just, and not for values that hold a Map.
   keeps_ties_by_indexes(points, points, range_list(0, points.size), (a, b) => a.time < b.time)
 }

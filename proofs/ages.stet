@@ -33,7 +33,6 @@ proof fn join_shows_ages(series: Series<Int>, times: [Int], method: Method<Int>,
     all_show_their_age(Series.new(rows).points)
   }
 
-  lookups_show_ages(series.points, method, max_age)
   prove if joined(times, series, method, max_age) returns rows { all_show_their_age(rows) }
 }
 
