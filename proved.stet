@@ -339,6 +339,49 @@ pub proof fn closest_value_is_used(
   }
 }
 
+// The observations and aggregates that are stamped at `time`, in order.
+spec fn stamped_at(points: [Point<Int>], time: Int) -> [Point<Int>] {
+  points.filter(point => point.time == time and point.reading is :observed(_, _))
+}
+
+// Something was observed at `time`, and the two series have the same observations and aggregates
+// there. They may have any fills and gaps, in any order, and give the same answer for that time.
+pub proof fn fills_never_change_an_observed_time(
+  a: Series<Int>,
+  b: Series<Int>,
+  time: Int,
+  method: Method<Int>,
+  max_age: MaxAge?,
+  times: [Int],
+  grid: Grid,
+) {
+  require any each in stamped_at(a.points, time) { each.reading is :observed(_, at) and at == time }
+  require stamped_at(a.points, time) == stamped_at(b.points, time)
+
+  claim every k in 0..times.size {
+    if times[k] == time {
+      join(times, each => each, a, method, max_age)[k].reading
+        == join(times, each => each, b, method, max_age)[k].reading
+    }
+  }
+
+  claim if a.resample(grid, method, max_age) returns left {
+    if b.resample(grid, method, max_age) returns right {
+      every k, each in left.points {
+        if each.time == time { each == right.points[k] }
+      }
+    }
+  }
+
+  claim every i, left in a.points {
+    every j, right in b.points {
+      if left.time == time and left.reading is :missing and right == left {
+        a.fill(method, max_age).points[i] == b.fill(method, max_age).points[j]
+      }
+    }
+  }
+}
+
 // Whether one of the points has this value, from the same observations.
 spec fn is_from(reading: Reading<Int>, points: [Point<Int>]) -> Bool {
   reading is :missing
