@@ -4,9 +4,6 @@
 - **Should a stale fill hide a fresher observation?** Here it does. Merge a late observation at 55 into
   a resampled series whose point at 60 was filled from 20. Then `:previous` at 61 gives the value from
   20, or nothing with a limit of 10. The alternative is to choose by sources and not by points' times.
-- **Should a gap at an observation's time win the tie once it's filled?** Here it's a point like any
-  other. So after `fill`, `:previous` at that time may say filled where it had said observed, and after
-  `fill(:next)` it may give the first of several equal times. The alternative is that observations win.
 
 ## Rules that must always hold
 1. Looking backward never sees the future: adding or changing later items doesn't alter what
@@ -20,6 +17,7 @@
 5. Filling gaps never changes a value that I already had.
 6. Each observation that the grid covers counts in exactly one interval, stamped at its end.
 7. On sorted input, the work is linear in input plus output.
+8. Fills never change what I get at an observation's own time.
 
 ## Other rules that a user would notice
 - An aggregate is as old as its newest observation.

@@ -77,6 +77,8 @@ interpolation. `at` is the point's own time, or for an aggregate that of its new
   `aggregate` leaves fills out. Keep every call of a backtest backward: after one that looks ahead,
   `:previous` still gives nothing that was observed later, but which value it finds can depend on later
   points, and it may be the summary of an interval that hasn't ended.
+- **Lookups pass over an overtaken fill,** as they do a gap. That's one with the same timestamp as an
+  observation or an aggregate.
 - **Values are copied** into results, so wrap large ones in `Frozen.of`.
 
 A call on ten million sorted floats takes about half a second.
@@ -105,6 +107,7 @@ The proofs are for series of Ints. Other types run the same code, and some are t
   that the input had, and it's marked observed only if the input has that observation at that time.
 - If the closest value on the side that you asked for is an observation or an aggregate, with no tie,
   and it's within `max_age`, that's the value you get.
+- Fills and gaps never change the answer at an observation's own time.
 - After any chain of those three that doesn't interpolate, each value still has the sources that it had
   in your list, so it's no fresher.
 - After any chain of all four calls, an interpolated value's sources still span both of its ends, and an

@@ -1,6 +1,6 @@
 // The harms that must never happen, proved of the package's real calls. This file has no
 // "pub module" line, so users can't import it.
-part proofs/ages, proofs/chains, proofs/counting, proofs/stable_order
+part proofs/ages, proofs/chains, proofs/counting, proofs/stable_order, proofs/ties
 
 import ./core/rules
 import ./timealign { Grid, MaxAge, Method, Point, Position, Reading, Series, join }
@@ -41,10 +41,11 @@ pub proof fn previous_ignores_the_future(
 ) {
   require differ_only_later(a, b, shared, now)
 
-  claim every k, time in times {
-    if time <= now {
-      join(times, each => each, a, :previous, max_age)[k].reading
-        == join(times, each => each, b, :previous, max_age)[k].reading
+  claim if joined(times, a, :previous, max_age) returns left {
+    if joined(times, b, :previous, max_age) returns right {
+      every k, time in times {
+        if time <= now { left[k] == right[k] }
+      }
     }
   }
 
@@ -56,11 +57,15 @@ pub proof fn previous_ignores_the_future(
     }
   }
 
-  claim every k in 0..shared {
-    if a.points[k].time <= now {
-      a.fill(:previous, max_age).points[k] == b.fill(:previous, max_age).points[k]
+  claim if a.fill(:previous, max_age) returns left {
+    if b.fill(:previous, max_age) returns right {
+      every k in 0..shared {
+        if a.points[k].time <= now { left.points[k] == right.points[k] }
+      }
     }
   }
+
+  lookups_agree(a, b, shared, now, max_age)
 }
 
 // Stands for any summary, since it keeps all that it's given.
@@ -254,8 +259,10 @@ pub proof fn results_are_honest(
     }
   }
 
-  claim every k, each in series.fill(method, max_age).points {
-    each == series.points[k] or is_honest(each.reading, each.time, series.points, method, max_age)
+  claim if series.fill(method, max_age) returns filled {
+    every k, each in filled.points {
+      each == series.points[k] or is_honest(each.reading, each.time, series.points, method, max_age)
+    }
   }
 
   prove every time: Int {
@@ -322,9 +329,11 @@ pub proof fn closest_value_is_used(
     }
   }
 
-  claim every k, each in series.fill(method, max_age).points {
-    if series.points[k].reading is :missing {
-      skips_nothing(each.reading, each.time, series.points, method, max_age)
+  claim if series.fill(method, max_age) returns filled {
+    every k, each in filled.points {
+      if series.points[k].reading is :missing {
+        skips_nothing(each.reading, each.time, series.points, method, max_age)
+      }
     }
   }
 
@@ -358,10 +367,11 @@ pub proof fn fills_never_change_an_observed_time(
   require any each in stamped_at(a.points, time) { each.reading is :observed(_, at) and at == time }
   require stamped_at(a.points, time) == stamped_at(b.points, time)
 
-  claim every k in 0..times.size {
-    if times[k] == time {
-      join(times, each => each, a, method, max_age)[k].reading
-        == join(times, each => each, b, method, max_age)[k].reading
+  claim if joined(times, a, method, max_age) returns left {
+    if joined(times, b, method, max_age) returns right {
+      every k in 0..times.size {
+        if times[k] == time { left[k] == right[k] }
+      }
     }
   }
 
@@ -373,13 +383,20 @@ pub proof fn fills_never_change_an_observed_time(
     }
   }
 
-  claim every i, left in a.points {
-    every j, right in b.points {
-      if left.time == time and left.reading is :missing and right == left {
-        a.fill(method, max_age).points[i] == b.fill(method, max_age).points[j]
+  claim if a.fill(method, max_age) returns left {
+    if b.fill(method, max_age) returns right {
+      every i, each in a.points {
+        every j, other in b.points {
+          if each.time == time and each.reading is :missing and other == each {
+            left.points[i] == right.points[j]
+          }
+        }
       }
     }
   }
+
+  ties_decide(a.points, time, method, max_age)
+  ties_decide(b.points, time, method, max_age)
 }
 
 // Whether one of the points has this value, from the same observations.

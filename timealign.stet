@@ -63,7 +63,7 @@ pub fn Series.resample<T: Owned + Copy>(
       and identical(each.reading, rules.reading_at(@points, each.time, method, max_age))
   }
 
-  Series { points: lookup.points_at(@points, grid.times(), method, max_age) }
+  Series { points: lookup.points_at(self, grid.times(), method, max_age) }
 }
 
 // Gives each missing point a value, if there's one within `max_age`, and leaves the others alone.
@@ -83,7 +83,7 @@ pub fn Series.fill<T: Owned + Copy>(self, method: Method<T>, max_age: MaxAge?) -
 
   // Only the gaps are looked up, since each answer is a copy of a value that may be large.
   gaps = point.find_gaps(@points)
-  found = lookup.points_at(@points, gaps.map(k => @points[k].time), method, max_age)
+  found = lookup.points_at(self, gaps.map(k => @points[k].time), method, max_age)
 
   var points = copy @points
   for done, k in gaps {
@@ -158,7 +158,7 @@ pub fn join<Item: Owned + Copy, T: Owned + Copy>(
       )
   }
 
-  found = lookup.points_at_any(series.points, items.map(time_of), method, max_age)
+  found = lookup.points_at_any(series, items.map(time_of), method, max_age)
   var joined = List<Joined<Item, T>>()
   for k, each in take found {
     joined.push(Joined { item: items[k], reading: each.reading })

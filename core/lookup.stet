@@ -1,4 +1,6 @@
 // Works out what a series has to say at given times. Joins, resampling and filling all use this.
+import ../timealign { Series }
+import ./overtaken { Candidates }
 import ./point { Point, Reading, Sources }
 import ./rules
 import ./sorting
@@ -24,9 +26,9 @@ pub fn Position.fraction(self) -> F64 {
   min(rounded, largest_below_one)
 }
 
-// One point for each of `times`. Both lists have to be in order of time.
+// One point for each of `times`. They have to be in order.
 pub fn points_at<T: Owned + Copy>(
-  points: [Point<T>],
+  series: Series<T>,
   times: [Int],
   method: Method<T>,
   max_age: MaxAge?,
@@ -35,7 +37,7 @@ pub fn points_at<T: Owned + Copy>(
   claim result.size == times.size
   claim every k in 0..times.size {
     result[k].time == times[k]
-      and identical(result[k].reading, rules.reading_at(points, times[k], method, max_age))
+      and identical(result[k].reading, rules.reading_at(series.points, times[k], method, max_age))
   }
 
   // A user's release proves the claims above for each function that their program interpolates
@@ -43,25 +45,27 @@ pub fn points_at<T: Owned + Copy>(
   _ = Method<T>.interpolate(keep_earlier)
 
   limit = limit_of(max_age)
+  points = series.points
+  var candidates = Candidates.new(series)
   match method {
     :previous => {
-      before = find_before(points, times, 0, limit)
+      before = find_before(edit candidates, times, 0, limit)
       List.filled_by(times.size, k => carry(pick(points, before[k]), times[k]))
     }
     :next => {
-      after = find_after(points, times, 0, limit)
+      after = find_after(edit candidates, times, 0, limit)
       List.filled_by(times.size, k => carry(pick(points, after[k]), times[k]))
     }
     :nearest => {
-      before = find_before(points, times, limit, limit)
-      after = find_after(points, times, limit, limit)
+      before = find_before(edit candidates, times, limit, limit)
+      after = find_after(edit candidates, times, limit, limit)
       List.filled_by(times.size, k => {
         nearest(pick(points, before[k]), pick(points, after[k]), times[k])
       })
     }
     :interpolate(blend) => {
-      before = find_before(points, times, limit, limit)
-      after = find_after(points, times, limit, limit)
+      before = find_before(edit candidates, times, limit, limit)
+      after = find_after(edit candidates, times, limit, limit)
       List.filled_by(
         times.size,
         k => interpolate(pick(points, before[k]), pick(points, after[k]), times[k], blend),
@@ -74,23 +78,23 @@ fn keep_earlier<T: Owned + Copy>(earlier: T, _later: T, _position: Position) -> 
 
 // The same, for times in any order.
 pub fn points_at_any<T: Owned + Copy>(
-  points: [Point<T>],
+  series: Series<T>,
   times: [Int],
   method: Method<T>,
   max_age: MaxAge?,
 ) -> List<Point<T>> {
   claim result.size == times.size
   claim every k in 0..times.size {
-    identical(result[k].reading, rules.reading_at(points, times[k], method, max_age))
+    identical(result[k].reading, rules.reading_at(series.points, times[k], method, max_age))
   }
 
-  if times.is_sorted() { return points_at(points, times, method, max_age) }
+  if times.is_sorted() { return points_at(series, times, method, max_age) }
 
   var order = List.filled_by(times.size, k => (times[k], k))
   sorting.sort_by_time(edit order, ((time, _)) => time)
   prove every entry in order { 0 <= entry.1 < times.size and entry.0 == times[entry.1] }
 
-  found = points_at(points, order.map(((time, _)) => time), method, max_age)
+  found = points_at(series, order.map(((time, _)) => time), method, max_age)
 
   var rank = List.filled(times.size, 0)
   for place, (_, k) in order {
@@ -111,18 +115,23 @@ fn limit_of(max_age: MaxAge?) -> i128 {
 }
 
 // For each time, the position of the last point at or before it that has a value, or none if that
-// value is too old. It passes over fills that came from more than `reach` after the time.
+// value is too old. It passes over fills that are overtaken, or came from more than `reach` after
+// the time.
 fn find_before<T: Owned>(
-  points: [Point<T>],
+  edit candidates: Candidates<T>,
   times: [Int],
   reach: i128,
   limit: i128,
 ) -> List<Size?> {
   require times.is_sorted()
   claim result.size == times.size
-  claim every k in 0..times.size { result[k] == rules.before(points, times[k], reach, limit) }
-  claim can_precede.calls.size <= points.size + times.size
+  claim every k in 0..times.size {
+    result[k] == rules.before(candidates.series.points, times[k], reach, limit)
+  }
 
+  claim can_precede.calls.size <= candidates.series.points.size + times.size
+
+  points = candidates.series.points
   var found = List<Size?>.filled(times.size, none), end = points.size
 
   // This goes backward because a point that's ruled out for one time is then ruled out for all that
@@ -133,11 +142,13 @@ fn find_before<T: Owned>(
     // The times that are done have their answers, and no point that was passed can serve the next.
     invariant every j in k..times.size { found[j] == rules.before(points, times[j], reach, limit) }
     invariant if k > 0 {
-      every i in end..points.size { not rules.precedes(points[i], times[k - 1], reach) }
+      every i in end..points.size { not rules.precedes(points, points[i], times[k - 1], reach) }
     }
 
-    while end > 0 and not can_precede(points[end - 1], times[k], reach) {
-      invariant every i in end..points.size { not rules.precedes(points[i], times[k], reach) }
+    while end > 0 and not can_precede(edit candidates, end - 1, times[k], reach) {
+      invariant every i in end..points.size {
+        not rules.precedes(points, points[i], times[k], reach)
+      }
 
       end -= 1
     }
@@ -150,22 +161,34 @@ fn find_before<T: Owned>(
 
 // The mirror image of find_before, except that it also meets aggregates whose observations came
 // before the time. It only passes over those that are too old.
-fn find_after<T: Owned>(points: [Point<T>], times: [Int], reach: i128, limit: i128) -> List<Size?> {
+fn find_after<T: Owned>(
+  edit candidates: Candidates<T>,
+  times: [Int],
+  reach: i128,
+  limit: i128,
+) -> List<Size?> {
   require times.is_sorted()
   claim result.size == times.size
-  claim every k in 0..times.size { result[k] == rules.after(points, times[k], reach, limit) }
-  claim can_follow.calls.size <= points.size + times.size
+  claim every k in 0..times.size {
+    result[k] == rules.after(candidates.series.points, times[k], reach, limit)
+  }
 
+  claim can_follow.calls.size <= candidates.series.points.size + times.size
+
+  points = candidates.series.points
   var found = List<Size?>.filled(times.size, none), start = 0
   for k in 0..times.size {
+    invariant can_follow.calls.size <= start + k
+
     // The times that are done have their answers, and no point that was passed can serve the next.
     invariant every j in 0..k { found[j] == rules.after(points, times[j], reach, limit) }
     invariant if k < times.size {
-      every i in 0..start { not rules.follows(points[i], times[k], reach, limit) }
+      every i in 0..start { not rules.follows(points, points[i], times[k], reach, limit) }
     }
 
-    while start < points.size and not can_follow(points[start], times[k], reach, limit) {
-      invariant every i in 0..start { not rules.follows(points[i], times[k], reach, limit) }
+    while start < points.size and not can_follow(edit candidates, start, times[k], reach, limit) {
+      invariant can_follow.calls.size <= start + k
+      invariant every i in 0..start { not rules.follows(points, points[i], times[k], reach, limit) }
 
       start += 1
     }
@@ -176,17 +199,31 @@ fn find_after<T: Owned>(points: [Point<T>], times: [Int], reach: i128, limit: i1
   found
 }
 
-fn can_precede<T: Owned>(point: Point<T>, time: Int, reach: i128) -> Bool {
+fn can_precede<T: Owned>(edit candidates: Candidates<T>, at: Size, time: Int, reach: i128) -> Bool {
+  require at < candidates.series.points.size
+
+  point = candidates.series.points[at]
   point.time <= time
     and point.reading.sources() is some(sources)
     and i128(sources.last) - i128(time) <= reach
+    and not candidates.is_overtaken(at)
 }
 
-fn can_follow<T: Owned>(point: Point<T>, time: Int, reach: i128, limit: i128) -> Bool {
+fn can_follow<T: Owned>(
+  edit candidates: Candidates<T>,
+  at: Size,
+  time: Int,
+  reach: i128,
+  limit: i128,
+) -> Bool {
+  require at < candidates.series.points.size
+
+  point = candidates.series.points[at]
   allowed = if point.reading is :filled(_, _) { reach } else { limit }
   point.time >= time
     and point.reading.sources() is some(sources)
     and i128(time) - i128(sources.first) <= allowed
+    and not candidates.is_overtaken(at)
 }
 
 fn is_fresh<T: Owned>(point: Point<T>, time: Int, limit: i128) -> Bool {

@@ -31,23 +31,40 @@ pub spec fn is_within<T: Owned>(reading: Reading<T>, time: Int, limit: Int) -> B
   comes_since(reading, time - limit) and comes_by(reading, time + limit)
 }
 
-pub spec fn precedes<T: Owned>(point: Point<T>, time: Int, reach: Int) -> Bool {
-  point.time <= time and comes_by(point.reading, time + reach)
+// Whether `other` is an observation or an aggregate, and `fill` is a fill that it overtakes.
+pub spec fn overtakes<T: Owned>(other: Point<T>, fill: Point<T>) -> Bool {
+  other.reading is :observed(_, _) and fill.reading is :filled(_, _) and other.time == fill.time
+}
+
+pub spec fn is_overtaken<T: Owned>(points: [Point<T>], point: Point<T>) -> Bool {
+  opaque
+
+  any other in points { overtakes(other, point) }
+}
+
+pub spec fn precedes<T: Owned>(points: [Point<T>], point: Point<T>, time: Int, reach: Int) -> Bool {
+  point.time <= time and comes_by(point.reading, time + reach) and not is_overtaken(points, point)
 }
 
 // An aggregate is stamped after its observations, so `reach` is only for fills.
-pub spec fn follows<T: Owned>(point: Point<T>, time: Int, reach: Int, limit: Int) -> Bool {
+pub spec fn follows<T: Owned>(
+  points: [Point<T>],
+  point: Point<T>,
+  time: Int,
+  reach: Int,
+  limit: Int,
+) -> Bool {
   earliest = if point.reading is :filled(_, _) { time - reach } else { time - limit }
-  point.time >= time and comes_since(point.reading, earliest)
+  point.time >= time and comes_since(point.reading, earliest) and not is_overtaken(points, point)
 }
 
 pub spec fn before<T: Owned>(points: [Point<T>], time: Int, reach: Int, limit: Int) -> Int? {
-  at = try points.find_last_where(point => precedes(point, time, reach))
+  at = try points.find_last_where(point => precedes(points, point, time, reach))
   if is_within(points[at].reading, time, limit) { at } else { none }
 }
 
 pub spec fn after<T: Owned>(points: [Point<T>], time: Int, reach: Int, limit: Int) -> Int? {
-  at = try points.find_where(point => follows(point, time, reach, limit))
+  at = try points.find_where(point => follows(points, point, time, reach, limit))
   if is_within(points[at].reading, time, limit) { at } else { none }
 }
 
@@ -82,6 +99,8 @@ pub spec fn reading_at<T: Owned + Copy>(
   method: Method<T>,
   max_age: Int?,
 ) -> Reading<T> {
+  opaque
+
   limit = max_age else (1 << 64)
   sides = (before(points, time, limit, limit), after(points, time, limit, limit))
   match method {

@@ -22,7 +22,7 @@ proof fn lookups_show_ages(points: [Point<Int>], method: Method<Int>, max_age: M
 
 proof fn fill_shows_ages(series: Series<Int>, method: Method<Int>, max_age: MaxAge?) {
   require all_show_their_age(series.points), stays_between(method)
-  claim all_show_their_age(series.fill(method, max_age).points)
+  claim if series.fill(method, max_age) returns next { all_show_their_age(next.points) }
 
   lookups_show_ages(series.points, method, max_age)
 }

@@ -38,22 +38,45 @@ proof fn step_ignores_the_future(a: Series<Int>, b: Series<Int>, step: Step, now
   equal_pasts_are_shared(a, b, now)
   shared = cut(a.points, now)
   match step {
-    :fill(_, max_age) => fill_agrees(a, b, shared, now, max_age)
+    :fill(method, max_age) => fill_agrees(a, b, shared, now, method, max_age)
     :resample(grid, _, max_age) => resample_agrees(a, b, shared, now, grid, max_age)
     :join(times, _, max_age) => join_agrees(a, b, shared, now, times, max_age)
     :aggregate(grid, summary) => aggregate_agrees(a, b, shared, now, grid, summary)
   }
 }
 
-proof fn fill_agrees(a: Series<Int>, b: Series<Int>, shared: Size, now: Int, max_age: MaxAge?) {
+// A fill that `:previous` could use by `now` can't be overtaken by a point after `now`.
+proof fn lookups_agree(a: Series<Int>, b: Series<Int>, shared: Size, now: Int, max_age: MaxAge?) {
   require differ_only_later(a, b, shared, now)
-  claim if a.fill(:previous, max_age) returns left {
-    if b.fill(:previous, max_age) returns right {
-      past(left.points, now) == past(right.points, now)
+  claim every time: Int {
+    if time <= now {
+      rules.reading_at(a.points, time, :previous, max_age)
+        == rules.reading_at(b.points, time, :previous, max_age)
     }
   }
 
-  if a.fill(:previous, max_age) returns left and b.fill(:previous, max_age) returns right {
+  prove every i in 0..shared {
+    if a.points[i].time <= now and rules.comes_by(a.points[i].reading, now) {
+      rules.is_overtaken(a.points, a.points[i]) == rules.is_overtaken(b.points, b.points[i])
+    }
+  }
+}
+
+proof fn fill_agrees(
+  a: Series<Int>,
+  b: Series<Int>,
+  shared: Size,
+  now: Int,
+  method: Method<Int>,
+  max_age: MaxAge?,
+) {
+  require differ_only_later(a, b, shared, now), method is :previous
+  claim if a.fill(method, max_age) returns left {
+    if b.fill(method, max_age) returns right { past(left.points, now) == past(right.points, now) }
+  }
+
+  lookups_agree(a, b, shared, now, max_age)
+  if a.fill(method, max_age) returns left and b.fill(method, max_age) returns right {
     agreeing_pasts_are_equal(left.points, right.points, now)
   }
 }
@@ -73,6 +96,7 @@ proof fn resample_agrees(
     }
   }
 
+  lookups_agree(a, b, shared, now, max_age)
   if a.resample(grid, :previous, max_age) returns left
       and b.resample(grid, :previous, max_age) returns right {
     agreeing_pasts_are_equal(left.points, right.points, now)
@@ -94,6 +118,7 @@ proof fn join_agrees(
     }
   }
 
+  lookups_agree(a, b, shared, now, max_age)
   if joined(times, a, :previous, max_age) returns left
       and joined(times, b, :previous, max_age) returns right {
     agreeing_pasts_are_equal(left, right, now)
@@ -147,7 +172,11 @@ proof fn step_keeps_sources(series: Series<Int>, step: Step) {
 
 proof fn fill_keeps_sources(series: Series<Int>, method: Method<Int>, max_age: MaxAge?) {
   require method is not :interpolate(_)
-  claim every each in series.fill(method, max_age).points { is_from(each.reading, series.points) }
+  claim if series.fill(method, max_age) returns next {
+    every each in next.points { is_from(each.reading, series.points) }
+  }
+
+  lookups_keep_sources(series.points, method, max_age)
 }
 
 proof fn join_keeps_sources(

@@ -36,7 +36,11 @@ fn known_of(points: [Point<Int>]) -> List<Known> {
     }
   }
 
-  known.sorted_by(each => each.time)
+  known.filter(each => not known.any(other => overtakes(other, each))).sorted_by(each => each.time)
+}
+
+fn overtakes(other: Known, fill: Known) -> Bool {
+  other.is_observed and not fill.is_observed and other.time == fill.time
 }
 
 fn if_fresh(found: Known?, time: Int, limit: Int) -> Known? {

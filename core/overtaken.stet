@@ -1,0 +1,85 @@
+// Finds the fills that an observation or an aggregate has overtaken, which lookups pass over.
+import ../timealign { Series }
+import ./point { Point }
+import ./rules
+
+// A series' points, and which of them are overtaken. That takes a pass over them all, so it's put
+// off until a search meets a fill.
+pub type Candidates<T: Owned> { pub readonly series: read Series<T>, overtaken: List<Bool> }
+  claim @overtaken.size == 0 or are_marks_of(@overtaken, @series.points)
+
+pub fn Candidates.new(series: Series<T>) -> Candidates<T> { Candidates { series, overtaken: [] } }
+
+pub fn Candidates.is_overtaken(edit self, at: Size) -> Bool {
+  require at < @series.points.size
+  claim result == rules.is_overtaken(@series.points, @series.points[at])
+
+  if @series.points[at].reading is not :filled(_, _) { return false }
+  if @overtaken.is_empty() { @overtaken = mark_overtaken(@series) }
+  @overtaken[at]
+}
+
+spec fn are_marks_of<T: Owned>(marks: [Bool], points: [Point<T>]) -> Bool {
+  marks.size == points.size
+    and (every k in 0..points.size { marks[k] == rules.is_overtaken(points, points[k]) })
+}
+
+fn mark_overtaken<T: Owned>(series: Series<T>) -> List<Bool> {
+  claim are_marks_of(result, series.points)
+
+  points = series.points
+  var marks = List.filled(points.size, false)
+
+  // The stamp of the last observation or aggregate that's been passed.
+  var behind: Int? = none
+  for k, point in points {
+    // The points that have been passed are marked if an earlier one overtakes them.
+    invariant every i in 0..points.size {
+      marks[i] == (i < k and any j in 0..i { rules.overtakes(points[j], points[i]) })
+    }
+
+    invariant if behind is some(time) {
+      any j in 0..k {
+        points[j].reading is :observed(_, _) and points[j].time == time
+      }
+    }
+
+    invariant every j in 0..k {
+      if points[j].reading is :observed(_, _) { behind is some(time) and time >= points[j].time }
+    }
+
+    match point.reading {
+      :observed(_, _) => behind = point.time
+      :filled(_, _) => marks[k] = behind == point.time
+      :missing => {}
+    }
+  }
+
+  // The same, coming from the other end.
+  var ahead: Int? = none
+  for k, point in reverse points {
+    // The points that have been passed are now marked if a later one does, too.
+    invariant every i in 0..k {
+      marks[i] == any j in 0..i { rules.overtakes(points[j], points[i]) }
+    }
+
+    invariant every i in k..points.size { marks[i] == rules.is_overtaken(points, points[i]) }
+    invariant if ahead is some(time) {
+      any j in k..points.size {
+        points[j].reading is :observed(_, _) and points[j].time == time
+      }
+    }
+
+    invariant every j in k..points.size {
+      if points[j].reading is :observed(_, _) { ahead is some(time) and time <= points[j].time }
+    }
+
+    match point.reading {
+      :observed(_, _) => ahead = point.time
+      :filled(_, _) => if ahead == point.time { marks[k] = true }
+      :missing => {}
+    }
+  }
+
+  marks
+}
