@@ -348,6 +348,63 @@ pub proof fn closest_value_is_used(
   }
 }
 
+spec fn has_no_aggregates(points: [Point<Int>]) -> Bool {
+  every each in points {
+    if each.reading is :observed(_, at) { at == each.time }
+  }
+}
+
+// A value doesn't come from the far side of any observation. There's only no value if the method
+// has no observation in sight within the limit.
+spec fn hides_nothing(
+  reading: Reading<Int>,
+  time: Int,
+  points: [Point<Int>],
+  method: Method<Int>,
+  max_age: MaxAge?,
+) -> Bool {
+  every each in points {
+    if each.reading is :observed(_, _) {
+      if reading.sources() is some(sources) {
+        (each.time > time or sources.first >= each.time)
+          and (each.time < time or sources.last <= each.time)
+      } else {
+        is_too_old = max_age is some(limit) and (time - each.time).abs() > limit
+        is_too_old or not is_in_sight(each, time, method)
+      }
+    }
+  }
+}
+
+// The series may hold any fills, however they got there.
+pub proof fn fills_never_hide_an_observation(
+  series: Series<Int>,
+  method: Method<Int>,
+  max_age: MaxAge?,
+  times: [Int],
+  grid: Grid,
+) {
+  require has_no_aggregates(series.points)
+
+  claim every row in join(times, each => each, series, method, max_age) {
+    hides_nothing(row.reading, row.item, series.points, method, max_age)
+  }
+
+  claim if series.resample(grid, method, max_age) returns regular {
+    every each in regular.points {
+      hides_nothing(each.reading, each.time, series.points, method, max_age)
+    }
+  }
+
+  claim if series.fill(method, max_age) returns filled {
+    every k, each in filled.points {
+      if series.points[k].reading is :missing {
+        hides_nothing(each.reading, each.time, series.points, method, max_age)
+      }
+    }
+  }
+}
+
 // The observations and aggregates that are stamped at `time`, in order.
 spec fn stamped_at(points: [Point<Int>], time: Int) -> [Point<Int>] {
   points.filter(point => point.time == time and point.reading is :observed(_, _))
