@@ -1,9 +1,7 @@
 # Notes
 
 ## Open questions about the spec
-- **Should a stale fill hide a fresher observation?** Here it does. Merge a late observation at 55 into
-  a resampled series whose point at 60 was filled from 20. Then `:previous` at 61 gives the value from
-  20, or nothing with a limit of 10. The alternative is to choose by sources and not by points' times.
+None.
 
 ## Rules that must always hold
 1. Looking backward never sees the future: adding or changing later items doesn't alter what
@@ -18,6 +16,8 @@
 6. Each observation that the grid covers counts in exactly one interval, stamped at its end.
 7. On sorted input, the work is linear in input plus output.
 8. Fills never change what I get at an observation's own time.
+9. In a series without aggregates, previous never gives me a value from before the latest observation
+   at or before my time, and next never gives me one from after the first observation at or after it.
 
 ## Other rules that a user would notice
 - An aggregate is as old as its newest observation.
@@ -25,9 +25,9 @@
 - The limit applies to both ends of an interpolation, counted from the time asked for.
 - `none` means no limit, and README.md warns that `MaxAge.of` gives it for a negative number.
 - Lookups pass over missing points, so a gap doesn't hide the value before it.
-- "Previous", "next" and "nearest" go by the points' own times, and the limit goes by their sources.
-  If the previous point's value was observed too long before the time, or the next point's too long
-  after it, the lookup doesn't go on to one further away.
+- Among the points that aren't passed over, "previous", "next" and "nearest" go by the points' own times,
+  and the limit goes by their sources. If the previous point's value was observed too long before the
+  time, or the next point's too long after it, the lookup doesn't go on to one further away.
 - Interpolation between fills or aggregates runs between their own times, and its sources span theirs.
 - A gap that shares its time with an observation is marked filled when it gets that value.
 - An aggregate whose newest observation is older than `max_age` isn't used, even at its own stamp.

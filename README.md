@@ -77,8 +77,16 @@ interpolation. `at` is the point's own time, or for an aggregate that of its new
   `aggregate` leaves fills out. Keep every call of a backtest backward: after one that looks ahead,
   `:previous` still gives nothing that was observed later, but which value it finds can depend on later
   points, and it may be the summary of an interval that hasn't ended.
-- **Lookups pass over an overtaken fill,** as they do a gap. That's one with the same timestamp as an
-  observation or an aggregate.
+- **Late readings can be merged** into a filled series, with `Series.new(filled.points + late)`. `join`,
+  `resample` and `fill` pass over an *overtaken* fill as they do a gap, whatever the method, time or
+  limit, so the answer may be missing. A fill is overtaken if the series has an observation or an
+  aggregate that:
+  - has the fill's timestamp; or
+  - is stamped before the fill, and was observed after the fill's first source; or
+  - is stamped after the fill, and before the fill's last source.
+
+  The fill stays in `.points` with its value and sources, and `fill` leaves it alone.
+- **Merging two filled series can still hide the fresher fill,** since one fill never overtakes another.
 - **Values are copied** into results, so wrap large ones in `Frozen.of`.
 
 A call on ten million sorted floats takes about half a second.
@@ -108,6 +116,9 @@ The proofs are for series of Ints. Other types run the same code, and some are t
 - If the closest value on the side that you asked for is an observation or an aggregate, with no tie,
   and it's within `max_age`, that's the value you get.
 - Fills and gaps never change the answer at an observation's own time.
+- In a series without aggregates, whatever fills it holds, no method gives a value from before the latest
+  observation at or before the time, or from after the first one at or after it. `:previous`, `:next` and
+  `:nearest` give a value whenever the side that you asked for has an observation within `max_age`.
 - After any chain of those three that doesn't interpolate, each value still has the sources that it had
   in your list, so it's no fresher.
 - After any chain of all four calls, an interpolated value's sources still span both of its ends, and an
@@ -134,8 +145,8 @@ The proofs are for series of Ints. Other types run the same code, and some are t
 - The arithmetic of `linear` and `fraction`, and that `linear` stays between two finite values.
 - Which error a grid fails with, and that a failure in your summary function reaches you.
 
-The tests also compare each call with a slow model, and try random chains of calls for look-ahead and
-stale values.
+The tests also compare each call with a slow model, and try random chains of calls for look-ahead,
+stale values and hidden late readings.
 
 ## What's checked at run time
 These panic: a `max_age` that's negative, and a `Point`, `Sources` or `Position` that you build by hand

@@ -403,6 +403,16 @@ pub proof fn fills_never_hide_an_observation(
       }
     }
   }
+
+  prove every time: Int {
+    hides_nothing(
+      rules.reading_at(series.points, time, method, max_age),
+      time,
+      series.points,
+      method,
+      max_age,
+    )
+  }
 }
 
 // The observations and aggregates that are stamped at `time`, in order.

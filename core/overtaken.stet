@@ -30,8 +30,9 @@ fn mark_overtaken<T: Owned>(series: Series<T>) -> List<Bool> {
   points = series.points
   var marks = List.filled(points.size, false)
 
-  // The stamp of the last observation or aggregate that's been passed.
-  var behind: Int? = none
+  // The last stamp of the observations and aggregates that have been passed, and the latest time
+  // that any was observed. An aggregate may have been observed before one that's stamped earlier.
+  var behind: Int? = none, newest: Int? = none
   for k, point in points {
     // The points that have been passed are marked if an earlier one overtakes them.
     invariant every i in 0..points.size {
@@ -48,14 +49,26 @@ fn mark_overtaken<T: Owned>(series: Series<T>) -> List<Bool> {
       if points[j].reading is :observed(_, _) { behind is some(time) and time >= points[j].time }
     }
 
+    invariant if newest is some(time) {
+      any j in 0..k { points[j].reading is :observed(_, at) and at == time }
+    }
+
+    invariant every j in 0..k {
+      if points[j].reading is :observed(_, at) { newest is some(time) and time >= at }
+    }
+
     match point.reading {
-      :observed(_, _) => behind = point.time
-      :filled(_, _) => marks[k] = behind == point.time
+      :observed(_, at) => {
+        behind = point.time
+        newest = max(at, newest else at)
+      }
+      :filled(_, sources) =>
+        marks[k] = behind == point.time or (newest is some(at) and at > sources.first)
       :missing => {}
     }
   }
 
-  // The same, coming from the other end.
+  // Coming from the other end, only the closest stamp matters.
   var ahead: Int? = none
   for k, point in reverse points {
     // The points that have been passed are now marked if a later one does, too.
@@ -76,7 +89,10 @@ fn mark_overtaken<T: Owned>(series: Series<T>) -> List<Bool> {
 
     match point.reading {
       :observed(_, _) => ahead = point.time
-      :filled(_, _) => if ahead == point.time { marks[k] = true }
+      :filled(_, sources) => if ahead is some(time)
+          and (time == point.time or time < sources.last) {
+        marks[k] = true
+      }
       :missing => {}
     }
   }

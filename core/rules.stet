@@ -33,7 +33,11 @@ pub spec fn is_within<T: Owned>(reading: Reading<T>, time: Int, limit: Int) -> B
 
 // Whether `other` is an observation or an aggregate, and `fill` is a fill that it overtakes.
 pub spec fn overtakes<T: Owned>(other: Point<T>, fill: Point<T>) -> Bool {
-  other.reading is :observed(_, _) and fill.reading is :filled(_, _) and other.time == fill.time
+  :observed(_, at) = other.reading else return false
+  :filled(_, sources) = fill.reading else return false
+  other.time == fill.time
+    or (other.time < fill.time and at > sources.first)
+    or (fill.time < other.time < sources.last)
 }
 
 pub spec fn is_overtaken<T: Owned>(points: [Point<T>], point: Point<T>) -> Bool {

@@ -40,7 +40,10 @@ fn known_of(points: [Point<Int>]) -> List<Known> {
 }
 
 fn overtakes(other: Known, fill: Known) -> Bool {
-  other.is_observed and not fill.is_observed and other.time == fill.time
+  if not other.is_observed or fill.is_observed { return false }
+  if other.time < fill.time { return other.last > fill.first }
+  if other.time > fill.time { return other.time < fill.last }
+  true
 }
 
 fn if_fresh(found: Known?, time: Int, limit: Int) -> Known? {

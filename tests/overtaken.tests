@@ -1,6 +1,6 @@
 // A fill mustn't hide a real observation.
 import timealign { Grid, Point, Series, Sources, gap, linear, observed }
-import ./helpers { at, carried, point, series_of }
+import ./helpers { at, carried, point, series_of, straight }
 
 const a = 1
 const b = 2
@@ -78,4 +78,23 @@ test "a late aggregate overtakes the fills from an older one" {
   expect at(series, 20, :previous, none) == :observed(b, 18)
   expect at(series, 30, :previous, none) == carried(b, 18)
   expect at(series, 30, :previous, 11) == :missing
+}
+
+test "an overtaken fill doesn't serve even when nothing else does" {
+  series = Series.new(with_late_reading())
+  expect at(series, 56, :next, none) == :missing
+  expect at(series, 80, :next, none) == :missing
+  expect at(series, 80, :interpolate(straight), none) == :missing
+}
+
+test "an aggregate that's stamped before a fill overtakes it by when it was observed" {
+  for (newest, expected) in [(8, carried(a, 8)), (9, carried(b, 9))] {
+    series = Series<Int>.new([point(10, :observed(b, newest)), point(20, carried(a, 8))])
+    expect at(series, 20, :previous, none) == expected
+  }
+}
+
+test "one fill never overtakes another" {
+  series = Series<Int>.new([point(56, carried(b, 55)), point(60, carried(a, 20))])
+  expect at(series, 61, :previous, none) == carried(a, 20)
 }
