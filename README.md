@@ -89,7 +89,8 @@ interpolation. `at` is the point's own time, or for an aggregate that of its new
 - **Merging two filled series can still hide the fresher fill,** since one fill never overtakes another.
 - **Values are copied** into results, so wrap large ones in `Frozen.of`.
 
-A call on ten million sorted floats takes about half a second.
+A call on ten million sorted floats takes about half a second. One that meets a fill goes over the whole
+series to find those that are overtaken, so ask for many times in one call, and not one in each.
 
 ## What's proved
 The proofs are for series of Ints. Other types run the same code, and some are tested.
@@ -131,14 +132,15 @@ The proofs are for series of Ints. Other types run the same code, and some are t
 **Cost on sorted input,** equal timestamps included (linear_cost.stet)
 - No call uses `sort_by_time`, the package's one sort. A change that called one of std's sorts directly
   would get past this proof.
-- A lookup's search tests at most `points + times` points in each direction. `aggregate` tests at most
-  `points + intervals + 1` to find its intervals, and gathers at most `points`. Copies and other loops
-  aren't counted.
+- A lookup's search tests at most `points + times` points in each direction, and each call works out
+  which fills are overtaken at most once. `aggregate` tests at most `points + intervals + 1` to find its
+  intervals, and gathers at most `points`. Copies and other loops aren't counted, and nor is the work
+  of finding the overtaken fills.
 
 ## What's only tested
 - That the rest of the work on sorted input is linear. test/scale.stet times each call on a million
-  points, with long runs of gaps, fills and equal timestamps, and with empty and crowded intervals. Its
-  limit catches quadratic work, but not a factor of log n.
+  points, with long runs of gaps, fills, overtaken fills and equal timestamps, and with empty and crowded
+  intervals. Its limit catches quadratic work, but not a factor of log n.
 - That a call holds at most a few copies of a value for each time that it returns it.
 - That a program can add the package and be released, even if it says `must not panic`, or its values
   hold a Map (test/backtest.sh and test/importer.sh).

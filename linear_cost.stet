@@ -1,13 +1,15 @@
 // On sorted input, no call sorts, and the points that it examines are linear in input plus output.
 //
 // Each pass of a search calls can_precede, can_follow or is_later, and each point that's gathered
-// for a summary goes through collect_one, so these claims count those calls. They don't see a loop
-// that calls none of them, which is left to test/scale.stet.
+// for a summary goes through collect_one, so these claims count those calls. They also count calls
+// of mark_overtaken, which goes over the whole series. They don't see a loop that calls none of
+// them, which is left to test/scale.stet.
 //
 // These claims aren't on the public functions, since there they would also be about what a user's
 // closure calls.
 import ./core/intervals
 import ./core/lookup
+import ./core/overtaken
 import ./core/rules
 import ./core/sorting { sort_by_time }
 import ./timealign { Grid, MaxAge, Method, Point, Series, join }
@@ -22,6 +24,7 @@ pub fn cost_of_join(times: [Int], series: Series<Int>, method: Method<Int>, max_
   claim if times.is_sorted() { sort_by_time never called }
   claim lookup.can_precede.calls.size <= series.points.size + times.size
   claim lookup.can_follow.calls.size <= series.points.size + times.size
+  claim if succeeds { overtaken.mark_overtaken.calls.size <= 1 }
 
   _ = join(times, time => time, series, method, max_age)
 }
@@ -30,6 +33,7 @@ pub fn cost_of_resample(series: Series<Int>, grid: Grid, method: Method<Int>, ma
   claim sort_by_time never called
   claim lookup.can_precede.calls.size <= series.points.size + grid.size
   claim lookup.can_follow.calls.size <= series.points.size + grid.size
+  claim if succeeds { overtaken.mark_overtaken.calls.size <= 1 }
 
   _ = series.resample(grid, method, max_age)
 }
@@ -38,6 +42,7 @@ pub fn cost_of_fill(series: Series<Int>, method: Method<Int>, max_age: MaxAge?) 
   claim sort_by_time never called
   claim lookup.can_precede.calls.size <= series.points.size + series.points.size
   claim lookup.can_follow.calls.size <= series.points.size + series.points.size
+  claim if succeeds { overtaken.mark_overtaken.calls.size <= 1 }
 
   _ = series.fill(method, max_age)
 }

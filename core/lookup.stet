@@ -130,6 +130,7 @@ fn find_before<T: Owned>(
   }
 
   claim can_precede.calls.size <= candidates.series.points.size + times.size
+  claim overtaken.mark_overtaken.calls.size <= candidates.passes() - (old candidates).passes()
 
   points = candidates.series.points
   var found = List<Size?>.filled(times.size, none), end = points.size
@@ -174,6 +175,7 @@ fn find_after<T: Owned>(
   }
 
   claim can_follow.calls.size <= candidates.series.points.size + times.size
+  claim overtaken.mark_overtaken.calls.size <= candidates.passes() - (old candidates).passes()
 
   points = candidates.series.points
   var found = List<Size?>.filled(times.size, none), start = 0

@@ -10,9 +10,13 @@ pub type Candidates<T: Owned> { pub readonly series: read Series<T>, overtaken: 
 
 pub fn Candidates.new(series: Series<T>) -> Candidates<T> { Candidates { series, overtaken: [] } }
 
+// How many times the series has been marked.
+pub spec fn Candidates.passes(self) -> Int { min(@overtaken.size, 1) }
+
 pub fn Candidates.is_overtaken(edit self, at: Size) -> Bool {
   require at < @series.points.size
   claim result == rules.is_overtaken(@series.points, @series.points[at])
+  claim mark_overtaken.calls.size <= @passes() - (old self).passes()
 
   if @series.points[at].reading is not :filled(_, _) { return false }
   if @overtaken.is_empty() { @overtaken = mark_overtaken(@series) }

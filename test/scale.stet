@@ -103,6 +103,41 @@ fn equal_times(size: Size) {
   measure_aggregate("equal times", size, ties, grid, expected: size)
 }
 
+// Long runs of fills that are overtaken, each by an observation that's far from most of them.
+fn overtaken_fills(size: Size) {
+  last = size - 1
+  times = List.filled_by(size, k => k)
+  grid = Grid.new(0, last, step: 1)
+  gaps = sparse(size)
+  shapes = [
+    ("from behind", gaps.fill(:previous, max_age: none).points + [observed(1, 2.0)]),
+    ("from ahead", gaps.fill(:next, max_age: none).points + [observed(last - 1, 2.0)]),
+    (
+      "at equal times",
+      gaps.fill(:previous, max_age: none).points.map(each => {
+        Point { time: if each.time == last { last } else { 0 }, reading: each.reading }
+      }),
+    ),
+  ]
+
+  for (shape, points) in shapes {
+    series = Series.new(points + List.filled_by(size, k => gap<F64>(k)))
+    for (name, method) in methods() {
+      measure("join, overtaken {shape}, {name}", size, size, () => {
+        values_joined(times, series, method, max_age: none)
+      })
+
+      measure("resample, overtaken {shape}, {name}", size, size, () => {
+        values_in(series.resample(grid, method, max_age: none))
+      })
+
+      measure("fill, overtaken {shape}, {name}", size, series.points.size, () => {
+        values_in(series.fill(method, max_age: none))
+      })
+    }
+  }
+}
+
 // `expected` is how many observations the grid covers.
 fn measure_aggregate(shape: Str, size: Int, series: Series<F64>, grid: Grid, expected: Int) {
   measure("aggregate, {shape}", size, expected, () => {
@@ -167,6 +202,7 @@ fn main() {
     Console.print("{size} points")
     distinct_times(size)
     equal_times(size)
+    overtaken_fills(size)
     intervals(size)
     unsorted(size)
   }
