@@ -462,7 +462,10 @@ pub proof fn fills_never_change_an_observed_time(
     }
   }
 
+  // One answer depends only on the observations and aggregates at that time.
   ties_decide(a.points, time, method, max_age)
+
+  // So does the other, and they're the same ones.
   ties_decide(b.points, time, method, max_age)
 }
 

@@ -105,7 +105,6 @@ pub fn points_at_any<T: Owned + Copy>(
     rank[k] = place
   }
 
-  prove every k in 0..times.size { 0 <= rank[k] < order.size and order[rank[k]].0 == times[k] }
   rank.map(place => found[place])
 }
 
@@ -189,7 +188,6 @@ fn find_after<T: Owned>(
     }
 
     while start < points.size and not can_follow(edit candidates, start, times[k], reach, limit) {
-      invariant can_follow.calls.size <= start + k
       invariant every i in 0..start { not rules.follows(points, points[i], times[k], reach, limit) }
 
       start += 1

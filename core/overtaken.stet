@@ -75,11 +75,12 @@ fn mark_overtaken<T: Owned>(series: Series<T>) -> List<Bool> {
   // Coming from the other end, only the closest stamp matters.
   var ahead: Int? = none
   for k, point in reverse points {
-    // The points that have been passed are now marked if a later one does, too.
+    // The points that are left keep their marks from the first pass.
     invariant every i in 0..k {
       marks[i] == any j in 0..i { rules.overtakes(points[j], points[i]) }
     }
 
+    // Those that have been passed are now marked if any point overtakes them.
     invariant every i in k..points.size { marks[i] == rules.is_overtaken(points, points[i]) }
     invariant if ahead is some(time) {
       any j in k..points.size {

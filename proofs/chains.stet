@@ -175,8 +175,6 @@ proof fn fill_keeps_sources(series: Series<Int>, method: Method<Int>, max_age: M
   claim if series.fill(method, max_age) returns next {
     every each in next.points { is_from(each.reading, series.points) }
   }
-
-  lookups_keep_sources(series.points, method, max_age)
 }
 
 proof fn join_keeps_sources(
