@@ -5,19 +5,24 @@ None.
 
 ## Rules that must always hold
 1. Looking backward never sees the future: adding or changing later items doesn't alter what
-   `:previous` or an aggregate gives for an earlier time.
+   `:previous` or an aggregate gives for an earlier time. In a keyed series, later points, even under
+   new keys, don't alter which keys the earlier readings belong to, or their order.
 2. I never get a value that's older than my limit, counted from when it was really observed,
    however many times it has been filled since. An aggregate counts from its newest observation.
 3. A value that nobody observed at that time is never passed off as observed, and a fill tells me
    the times that it came from.
 4. Each of my items and grid times gets exactly one answer, in order, and it's from the previous,
-   next or nearest item, as I asked.
+   next or nearest item, as I asked. The only exception is that resampling a keyed series by previous,
+   or aggregating one, gives a key no point before its own first.
 5. Filling gaps never changes a value that I already had.
 6. Each observation that the grid covers counts in exactly one interval, stamped at its end.
-7. On sorted input, the work is linear in input plus output.
+7. On sorted input, the work is linear in input plus output, however many keys there are and however
+   they're mixed.
 8. Fills never change what I get at an observation's own time.
 9. In a series without aggregates, previous never gives me a value from before the latest observation
    at or before my time, and next never gives me one from after the first observation at or after it.
+10. One key's points never affect another key's readings. Each reading is exactly what its key's series
+    would give alone.
 
 ## Other rules that a user would notice
 - An aggregate is as old as its newest observation.
@@ -36,3 +41,8 @@ None.
 - A grid is empty if `last` is before `first`. It's refused if its step is below 1, if it would have
   more than 2^56 times, or if it would end after the largest Int. Results are held in memory, so check
   `grid.size` if the bounds come from outside.
+- A key's first point may be a gap or a fill. Resampling by previous and aggregating start there too.
+- A keyed call asks for a key's limit at most once, and only if the key is in the series and has an
+  answer to give.
+- A keyed aggregate summarizes one key at a time, in the order of the keys, and stops at the first
+  failure in that order.
