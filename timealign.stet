@@ -4,6 +4,8 @@
 
 pub module
 
+part keyed
+
 import ./core/grid as grids
 import ./core/intervals
 import ./core/lookup

@@ -1,5 +1,8 @@
 // Short ways to write series and expected readings.
-import timealign { MaxAge, Method, Point, Position, Reading, Series, Sources, join, observed }
+import timealign {
+  KeyedPoint, KeyedSeries, MaxAge, Method, Point, Position, Reading, Series, Sources, join, keyed,
+  observed,
+}
 
 pub fn series_of(samples: [(Int, Int)]) -> Series<Int> {
   Series.new(samples.map(((time, value)) => observed(time, value)))
@@ -23,3 +26,25 @@ pub fn straight(before: Int, after: Int, position: Position) -> Int {
 }
 
 pub fn all_methods() -> List<Method<Int>> { [:previous, :next, :nearest, :interpolate(straight)] }
+
+pub type Symbols = KeyedSeries<Text, Int>
+
+pub fn quote(symbol: Text, time: Int, price: Int) -> KeyedPoint<Text, Int> {
+  keyed(symbol, observed(time, price))
+}
+
+pub fn entry(symbol: Text, time: Int, reading: Reading<Int>) -> KeyedPoint<Text, Int> {
+  keyed(symbol, Point { time, reading })
+}
+
+// Y and X share a time, X has a tie of its own, and A is first quoted after both.
+pub fn quotes() -> Symbols {
+  Symbols.new([
+    quote("Y", 1, 50),
+    quote("X", 2, 10),
+    quote("X", 5, 11),
+    quote("Y", 5, 51),
+    quote("X", 5, 12),
+    quote("A", 12, 90),
+  ])
+}

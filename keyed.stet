@@ -1,0 +1,43 @@
+// Series for many symbols or sensors at once. Each key's points are kept as an ordinary series, and
+// no answer reads more than one of those.
+part of timealign
+
+pub data KeyedPoint<K: Key + Owned + Copy, T: Owned> { key: K, point: Point<T> }
+
+// A point that belongs to `key`.
+pub fn keyed<K: Key + Owned + Copy, T: Owned>(
+  take key: K,
+  take point: Point<T>,
+) -> KeyedPoint<K, T> {
+  KeyedPoint { key, point }
+}
+
+// Points that each have a key. `stream` has them all, in order of time.
+pub type KeyedSeries<K: Key + Owned + Copy, T: Owned + Copy> {
+  pub readonly stream: List<KeyedPoint<K, T>>,
+  by_key: Map<K, Series<T>>,
+}
+
+pub KeyedSeries is Equal
+
+// Sorts the points by time, if they need it. Those with equal times are all kept, in the order
+// given, whatever their keys.
+pub fn KeyedSeries.new(take points: List<KeyedPoint<K, T>>) -> KeyedSeries<K, T> {
+  var stream = points
+  if not stream.map(each => each.point.time).is_sorted() {
+    sorting.sort_by_time(edit stream, each => each.point.time)
+  }
+
+  var by_key = Map<K, Series<T>>()
+  for each in stream {
+    by_key.get_or_insert(each.key, Series { points: [] }).points.push(each.point)
+  }
+
+  KeyedSeries { stream, by_key }
+}
+
+// Each key that has a point, in the order that they first appear in the stream.
+pub fn KeyedSeries.keys(self) -> List<K> { @by_key.keys() }
+
+// A copy of one key's points, which is empty if the key is unknown.
+pub fn KeyedSeries.series(self, key: K) -> Series<T> { @by_key.get(key) else Series { points: [] } }

@@ -1,0 +1,28 @@
+// A slow and obvious version of a keyed series, which filters the points for every answer.
+import timealign { KeyedPoint, Point, keyed }
+import ./model { Entry, points_of }
+
+// There are few keys, so that they often coincide.
+pub type Sensor = Int where 0 <= it < 4
+pub type Log = List<(Sensor, Entry)>
+
+// Unsorted points of every kind, each with a different value.
+pub fn keyed_points(log: Log) -> List<KeyedPoint<Int, Int>> {
+  points = points_of(log.map(((_, entry)) => entry))
+  List.filled_by(log.size, i => keyed<Int, Int>(log[i].0, points[i]))
+}
+
+pub fn stream_of(points: [KeyedPoint<Int, Int>]) -> List<KeyedPoint<Int, Int>> {
+  points.sorted_by(each => each.point.time)
+}
+
+pub fn keys_of(points: [KeyedPoint<Int, Int>]) -> List<Int> {
+  var keys = List<Int>()
+  for each in stream_of(points) { keys.push_unique(each.key) }
+  keys
+}
+
+// One key's points, in the order given.
+pub fn alone(points: [KeyedPoint<Int, Int>], key: Int) -> List<Point<Int>> {
+  points.filter(each => each.key == key).map(each => each.point)
+}
