@@ -41,3 +41,34 @@ pub fn KeyedSeries.keys(self) -> List<K> { @by_key.keys() }
 
 // A copy of one key's points, which is empty if the key is unknown.
 pub fn KeyedSeries.series(self, key: K) -> Series<T> { @by_key.get(key) else Series { points: [] } }
+
+// Pairs each item with what its own key's series has for its time, or with :missing if the key is
+// unknown. `max_age` gives each key's limit, so `_ => 500` is one for them all. The items may be in
+// any order, and the result is in the same one.
+pub fn join_keyed<Item: Owned + Copy, K: Key + Owned + Copy, T: Owned + Copy>(
+  items: [Item],
+  key_of: fn(Item) -> K,
+  time_of: fn(Item) -> Int,
+  series: KeyedSeries<K, T>,
+  method: Method<T>,
+  max_age: fn(K) -> MaxAge?,
+) -> List<Joined<Item, T>> {
+  var joined = items.map(item => Joined<Item, T> { item, reading: :missing })
+  for key, places in positions_by_key(items, key_of) {
+    own = series.by_key.get(key) else continue
+    found = lookup.points_at_any(own, places.map(k => time_of(items[k])), method, max_age(key))
+    for j, each in take found { joined[places[j]].reading = each.reading }
+  }
+
+  joined
+}
+
+// Where each key's items are, in order.
+fn positions_by_key<Item: Owned, K: Key + Owned + Copy>(
+  items: [Item],
+  key_of: fn(Item) -> K,
+) -> Map<K, List<Size>> {
+  var positions = Map<K, List<Size>>()
+  for k, item in items { positions.get_or_insert(key_of(item), []).push(k) }
+  positions
+}

@@ -1,6 +1,6 @@
 // A slow and obvious version of a keyed series, which filters the points for every answer.
-import timealign { KeyedPoint, Point, keyed }
-import ./model { Entry, points_of }
+import timealign { KeyedPoint, MaxAge, Point, keyed }
+import ./model { Entry, Limit, points_of }
 
 // There are few keys, so that they often coincide.
 pub type Sensor = Int where 0 <= it < 4
@@ -26,3 +26,8 @@ pub fn keys_of(points: [KeyedPoint<Int, Int>]) -> List<Int> {
 pub fn alone(points: [KeyedPoint<Int, Int>], key: Int) -> List<Point<Int>> {
   points.filter(each => each.key == key).map(each => each.point)
 }
+
+// A limit for each key. A key that's past the end of the list has none.
+pub type Limits = List<Limit?>
+
+pub fn limit_of(limits: Limits, key: Int) -> MaxAge? { try limits.get(key) }
