@@ -72,3 +72,18 @@ fn positions_by_key<Item: Owned, K: Key + Owned + Copy>(
   for k, item in items { positions.get_or_insert(key_of(item), []).push(k) }
   positions
 }
+
+// Gives each missing point a value from its own key, if there's one within that key's `max_age`,
+// and leaves the others alone.
+pub fn KeyedSeries.fill(self, method: Method<T>, max_age: fn(K) -> MaxAge?) -> KeyedSeries<K, T> {
+  gaps = List.filled_by(@stream.size, k => k).filter(k => @stream[k].point.reading is :missing)
+  found = join_keyed(gaps, k => @stream[k].key, k => @stream[k].point.time, self, method, max_age)
+
+  var stream = copy @stream
+  for row in take found {
+    time = @stream[row.item].point.time
+    stream[row.item].point = Point { time, reading: row.reading.as_fill() }
+  }
+
+  KeyedSeries.new(stream)
+}
