@@ -87,3 +87,41 @@ pub fn KeyedSeries.fill(self, method: Method<T>, max_age: fn(K) -> MaxAge?) -> K
 
   KeyedSeries.new(stream)
 }
+
+// A point for each key at each of the grid's times, in order of time and then of the keys. By
+// :previous, a key has none before its own first point, so that nobody learns of it early.
+pub fn KeyedSeries.resample(
+  self,
+  grid: Grid,
+  method: Method<T>,
+  max_age: fn(K) -> MaxAge?,
+) -> KeyedSeries<K, T> {
+  var parts = List<Series<T>>()
+  for key, own in @by_key {
+    due = if method is :previous { grids.since(grid, own.points[0].time) } else { grid }
+
+    // The keys are in order of their first points, so those that are left have no times either.
+    if due.size == 0 { break }
+    parts.push(own.resample(due, method, max_age(key)))
+  }
+
+  interleave(@keys(), parts)
+}
+
+// Merges the series of the first few keys, in order of time and then of the keys. They all end at
+// the end of one grid, and none is longer than the one before, so this only visits the points.
+fn interleave<K: Key + Owned + Copy, T: Owned + Copy>(
+  keys: [K],
+  take parts: List<Series<T>>,
+) -> KeyedSeries<K, T> {
+  var stream = List<KeyedPoint<K, T>>()
+  longest = parts.first()?.points.size else 0
+  for to_come in reverse 0..longest {
+    for j, own in parts {
+      if own.points.size <= to_come { break }
+      stream.push(keyed(keys[j], own.points[own.points.size - 1 - to_come]))
+    }
+  }
+
+  KeyedSeries.new(stream)
+}

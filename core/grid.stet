@@ -73,3 +73,12 @@ pub fn Grid.times(self) -> List<Int> {
 
   List.filled_by(@size, k => Int(i128(@first) + i128(k) * i128(@step)))
 }
+
+// The grid's times that are at or after `time`.
+pub fn since(grid: Grid, time: Int) -> Grid {
+  if time <= grid.first { return grid }
+  skipped = (i128(time) - i128(grid.first) - 1) / i128(grid.step) + 1
+  if skipped >= grid.size { return Grid { ..grid, size: 0 } }
+  first = Int(i128(grid.first) + skipped * i128(grid.step))
+  Grid { first, step: grid.step, size: grid.size - Int(skipped) }
+}

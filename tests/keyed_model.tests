@@ -31,3 +31,8 @@ pub fn alone(points: [KeyedPoint<Int, Int>], key: Int) -> List<Point<Int>> {
 pub type Limits = List<Limit?>
 
 pub fn limit_of(limits: Limits, key: Int) -> MaxAge? { try limits.get(key) }
+
+// The keys that have a point at or before `time`.
+pub fn keys_by(points: [KeyedPoint<Int, Int>], time: Int) -> List<Int> {
+  keys_of(points).filter(key => alone(points, key).any(each => each.time <= time))
+}
