@@ -108,6 +108,22 @@ pub fn KeyedSeries.resample(
   interleave(@keys(), parts)
 }
 
+// Summarizes each key's intervals as `Series.aggregate` does, but gives it no point before its
+// own first. `summarize` gets the key too. The result is in order of time and then of the keys.
+pub fn KeyedSeries.aggregate<K: Key + Owned + Copy, T: Owned + Copy, R: Owned + Copy, E>(
+  self,
+  grid: Grid,
+  summarize: fn(key: K, values: [T], times: [Int]) -> R fails E,
+) -> KeyedSeries<K, R> fails E {
+  var parts = List<Series<R>>()
+  for key, own in @by_key {
+    due = grids.since(grid, own.points[0].time)
+    parts.push(own.aggregate(due, (values, times) => summarize(key, values, times)))
+  }
+
+  interleave(@keys(), parts)
+}
+
 // Merges the series of the first few keys, in order of time and then of the keys. They all end at
 // the end of one grid, and none is longer than the one before, so this only visits the points.
 fn interleave<K: Key + Owned + Copy, T: Owned + Copy>(
