@@ -141,3 +141,22 @@ fn interleave<K: Key + Owned + Copy, T: Owned + Copy>(
 
   KeyedSeries.new(stream)
 }
+
+// One column of a table: whose readings it has, and how they're looked up.
+pub data Column<K: Key + Owned + Copy, T: Owned> { key: K, method: Method<T>, max_age: MaxAge? }
+
+// A grid time, and a reading for each column.
+pub data Row<T: Owned> { time: Int, readings: List<Reading<T>> }
+
+// One row for each of the grid's times, with the readings in the order of the columns. A reading is
+// missing if its key is unknown, or has no value within the column's `max_age`.
+pub fn KeyedSeries.table(self, grid: Grid, columns: [Column<K, T>]) -> List<Row<T>> {
+  found = columns.map(column => {
+    @series(column.key)
+      .resample(grid, column.method, column.max_age).points
+      .map(each => each.reading)
+  })
+
+  times = grid.times()
+  List.filled_by(times.size, k => Row { time: times[k], readings: found.map(column => column[k]) })
+}

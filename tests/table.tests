@@ -1,0 +1,67 @@
+import timealign { Column, Grid, KeyedSeries, Reading, Row, Sources, keyed, linear, observed }
+import ./helpers { all_methods, carried, quotes }
+import ./keyed_model { Log, Sensor, alone, keyed_points }
+import ./model { Limit, Tick, reading_at }
+
+fn filled(value: F64, first: Int, last: Int) -> Reading<F64> {
+  :filled(value, Sources { first, last })
+}
+
+test "a table lines sensors up, each by its own method and limit" {
+  log = KeyedSeries<Text, F64>.new([
+    keyed("T", observed(0, 18.0)),
+    keyed("T", observed(40, 26.0)),
+    keyed("D", observed(4, 1.0)),
+    keyed("D", observed(25, 0.0)),
+  ])
+
+  rows = log.table(Grid.new(0, 30, step: 10), [
+    Column { key: "D", method: :previous, max_age: 10 },
+    Column { key: "T", method: :interpolate(linear), max_age: none },
+    Column { key: "W", method: :previous, max_age: none },
+  ])
+
+  expect rows.map(row => row.time) == [0, 10, 20, 30]
+  expect rows[0].readings == [:missing, :observed(18.0, 0), :missing]
+  expect rows[1].readings == [filled(1.0, 4, 4), filled(20.0, 0, 40), :missing]
+  expect rows[2].readings == [:missing, filled(22.0, 0, 40), :missing]
+  expect rows[3].readings == [filled(0.0, 25, 25), filled(24.0, 0, 40), :missing]
+}
+
+test "several columns may have the same key" {
+  rows = quotes().table(Grid.new(4, 4, step: 1), [
+    Column { key: "X", method: :next, max_age: none },
+    Column { key: "Y", method: :previous, max_age: none },
+    Column { key: "X", method: :previous, max_age: 2 },
+    Column { key: "X", method: :previous, max_age: 1 },
+  ])
+
+  expect rows[0].readings == [carried(11, 5), carried(50, 1), carried(10, 2), :missing]
+}
+
+test "without columns, each row has only its time" {
+  expect quotes().table(Grid.new(0, 5, step: 5), [])
+    == [Row<Int> { time: 0, readings: [] }, Row<Int> { time: 5, readings: [] }]
+}
+
+type Choice = Int where 0 <= it < 4
+
+test "a table agrees with the model of each column's key alone" (
+  log: Log,
+  choices: List<(Sensor, Choice, Limit?)>,
+  first: Tick,
+  last: Tick,
+  step: Limit,
+) {
+  points = keyed_points(log)
+  grid = Grid.new(first, last, step + 1)
+  columns = choices.map(((key, choice, limit)) => {
+    Column<Int, Int> { key, method: all_methods()[choice], max_age: limit }
+  })
+
+  expect KeyedSeries.new(points).table(grid, columns) == grid.times().map(time => {
+    readings =
+      columns.map(each => reading_at(alone(points, each.key), time, each.method, each.max_age))
+    Row { time, readings }
+  })
+}
