@@ -1,21 +1,7 @@
 // Runs every call on a million points, or as many as its argument says, and prints the times. Each
 // input has a shape that would make some repeated search, copy or scan take many minutes.
 import timealign { Grid, MaxAge, Method, Point, Series, gap, join, linear, observed }
-
-data WrongCount { job: Text, count: Int, expected: Int }
-data TooSlow { job: Text, size: Int, took: Duration }
-
-// Times one job, whose input and output each have about `size` items at most.
-fn measure(job: Str, size: Int, expected: Int, count_values: fn() -> Int) {
-  start = Clock.monotonic()
-  count = count_values()
-  took = Clock.monotonic() - start
-  Console.print("  {job.pad_end(52)} {took.ms()} ms")
-
-  // This is over a hundred times what a linear call takes, so that a slow machine still passes.
-  if took > 1s + 10us * size { fail TooSlow { job, size, took } }
-  if count != expected { fail WrongCount { job, count, expected } }
-}
+import ./support/timing { measure, methods, sizes }
 
 fn values_in(series: Series<F64>) -> Int {
   series.points.count(each => each.reading is not :missing)
@@ -23,15 +9,6 @@ fn values_in(series: Series<F64>) -> Int {
 
 fn values_joined(times: [Int], series: Series<F64>, method: Method<F64>, max_age: MaxAge?) -> Int {
   join(times, time => time, series, method, max_age).count(row => row.reading is not :missing)
-}
-
-fn methods() -> List<(Str, Method<F64>)> {
-  [
-    ("previous", :previous),
-    ("next", :next),
-    ("nearest", :nearest),
-    ("interpolate", :interpolate(linear)),
-  ]
 }
 
 fn series_by(size: Size, point_at: fn(Int) -> Point<F64>) -> Series<F64> {
@@ -191,14 +168,7 @@ fn unsorted(size: Size) {
 }
 
 fn main() {
-  largest = if Env.args() is [arg] {
-    arg.to_int() else panic("expected a number of points")
-  } else {
-    1_000_000
-  }
-
-  // A job can't be stopped, so the smaller sizes let a slow one fail in seconds.
-  for size in [largest / 16, largest / 4, largest] {
+  for size in sizes() {
     Console.print("{size} points")
     distinct_times(size)
     equal_times(size)

@@ -1,0 +1,118 @@
+// Runs every keyed call on a million points, or as many as its argument says, and prints the times.
+// Each input has a shape that would make work for each pair of a key and a point, a key and a grid
+// time, or a column and a point take many minutes.
+import timealign { Column, Grid, KeyedSeries, Point, gap, join_keyed, keyed, observed }
+import ./support/timing { measure, methods, sizes }
+
+type Log = KeyedSeries<Int, F64>
+
+fn log_by(size: Size, key_at: fn(Int) -> Int, point_at: fn(Int) -> Point<F64>) -> Log {
+  Log.new(List.filled_by(size, k => keyed(key_at(k), point_at(k))))
+}
+
+fn values_in(log: Log) -> Int { log.stream.count(each => each.point.reading is not :missing) }
+
+// The times are 1 to `size`, and each key comes round ten times.
+fn many_keys(size: Size) {
+  key_count = size / 10
+  times = List.filled_by(size, k => k + 1)
+  log = log_by(size, k => times[k] % key_count, k => observed(times[k], F64(times[k])))
+  for (name, method) in methods() {
+    measure("join, {name}", size, size, () => {
+      join_keyed(times, time => time % key_count, time => time, log, method, _ => none)
+        .count(row => row.reading == :observed(F64(row.item), row.item))
+    })
+  }
+
+  measure(
+    "every key's series",
+    size,
+    size,
+    () => log.keys().sum(key => log.series(key).points.size),
+  )
+
+  early = Grid.new(1 - size, 2, step: 1)
+  measure("resample, a grid before most keys", size, 3, () => {
+    count_if_first_three(log.resample(early, :previous, _ => none))
+  })
+
+  measure("aggregate, a grid before most keys", size, 3, () => {
+    count_if_first_three(log.aggregate(early, (_, values, _) => values.sum()))
+  })
+}
+
+fn count_if_first_three(log: Log) -> Int {
+  places = log.stream.map(each => (each.key, each.point.time))
+  if places == [(1, 1), (1, 2), (2, 2)] { places.size } else { 0 }
+}
+
+// Each key is observed at its first and last times, and has gaps between them.
+fn mixed_keys(size: Size, key_count: Size) {
+  rounds = size / key_count
+  count = rounds * key_count
+
+  // The keys differ only in their high bits, which a weak hash would lose.
+  key_at = List.filled_by(count, k => (k % key_count) << 32)
+  log = log_by(
+    count,
+    k => key_at[k],
+    k => {
+      round = k / key_count
+      if round == 0 or round == rounds - 1 { observed(round, 1.0) } else { gap(round) }
+    },
+  )
+
+  grid = Grid.new(0, rounds - 1, step: 1)
+  measure("new, {key_count} keys", size, count, () => Log.new(log.stream).stream.size)
+  for (name, method) in methods() {
+    measure("join, {key_count} keys, {name}", size, count, () => {
+      join_keyed(log.stream, each => each.key, each => each.point.time, log, method, _ => none)
+        .count(row => row.reading is not :missing)
+    })
+
+    measure(
+      "fill, {key_count} keys, {name}",
+      size,
+      count,
+      () => values_in(log.fill(method, _ => none)),
+    )
+    measure("resample, {key_count} keys, {name}", size, count, () => {
+      values_in(log.resample(grid, method, _ => none))
+    })
+
+    measure("table, {key_count} keys, {name}", size, count, () => {
+      cells(log, grid, log.keys().map(key => Column { key, method, max_age: none }))
+    })
+  }
+
+  measure("aggregate, {key_count} keys", size, min(rounds, 2) * key_count, () => {
+    values_in(log.aggregate(grid, (_, values, _) => values.sum()))
+  })
+}
+
+// One key has every grid time, and all the others arrive at the last.
+fn late_keys(size: Size) {
+  half = size / 2
+  log = log_by(half, k => k, k => observed(if k == 0 { 1 } else { half }, 1.0))
+  grid = Grid.new(1, half, step: 1)
+  measure("resample, late keys", size, 2 * half - 1, () => {
+    values_in(log.resample(grid, :previous, _ => none))
+  })
+
+  measure("aggregate, late keys", size, half, () => {
+    values_in(log.aggregate(grid, (_, values, _) => values.sum()))
+  })
+}
+
+fn cells(log: Log, grid: Grid, columns: [Column<Int, F64>]) -> Int {
+  log.table(grid, columns).sum(row => row.readings.count(reading => reading is not :missing))
+}
+
+fn main() {
+  for size in sizes() {
+    Console.print("{size} points")
+    many_keys(size)
+    for key_count in [1, size.isqrt(), size] { mixed_keys(size, key_count) }
+    late_keys(size)
+  }
+}

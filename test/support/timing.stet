@@ -1,0 +1,38 @@
+// What the scripts that time the package share.
+import timealign { Method, linear }
+
+data WrongCount { job: Text, count: Int, expected: Int }
+data TooSlow { job: Text, size: Int, took: Duration }
+
+// Times one job, whose input and output each have about `size` items at most.
+pub fn measure(job: Str, size: Int, expected: Int, count_values: fn() -> Int) {
+  start = Clock.monotonic()
+  count = count_values()
+  took = Clock.monotonic() - start
+  Console.print("  {job.pad_end(52)} {took.ms()} ms")
+
+  // This is over a hundred times what a linear call takes, so that a slow machine still passes.
+  if took > 1s + 10us * size { fail TooSlow { job, size, took } }
+  if count != expected { fail WrongCount { job, count, expected } }
+}
+
+pub fn methods() -> List<(Str, Method<F64>)> {
+  [
+    ("previous", :previous),
+    ("next", :next),
+    ("nearest", :nearest),
+    ("interpolate", :interpolate(linear)),
+  ]
+}
+
+// The numbers of points to try, up to a million or as many as the script's argument says.
+pub fn sizes() -> List<Int> {
+  largest = if Env.args() is [arg] {
+    arg.to_int() else panic("expected a number of points")
+  } else {
+    1_000_000
+  }
+
+  // A job can't be stopped, so the smaller sizes let a slow one fail in seconds.
+  [largest / 16, largest / 4, largest]
+}
