@@ -151,12 +151,14 @@ pub data Row<T: Owned> { time: Int, readings: List<Reading<T>> }
 // One row for each of the grid's times, with the readings in the order of the columns. A reading is
 // missing if its key is unknown, or has no value within the column's `max_age`.
 pub fn KeyedSeries.table(self, grid: Grid, columns: [Column<K, T>]) -> List<Row<T>> {
-  found = columns.map(column => {
-    @series(column.key)
-      .resample(grid, column.method, column.max_age).points
-      .map(each => each.reading)
-  })
-
   times = grid.times()
+  var found = List.filled(columns.size, List<Reading<T>>.filled(times.size, :missing))
+  for key, places in positions_by_key(columns, column => column.key) {
+    own = @by_key.get(key) else continue
+    queries =
+      places.map(c => lookup.Query { method: columns[c].method, max_age: columns[c].max_age })
+    for j, readings in take lookup.columns_at(own, times, queries) { found[places[j]] = readings }
+  }
+
   List.filled_by(times.size, k => Row { time: times[k], readings: found.map(column => column[k]) })
 }

@@ -1,9 +1,12 @@
 // Works out what a series has to say at given times. Joins, resampling and filling all use this.
+part columns
+
 import ../timealign { Series }
 import ./overtaken { Candidates }
 import ./point { Point, Reading, Sources }
 import ./rules
 import ./sorting
+import ./staircase
 
 // The most that a value's age may be, in the same unit as the times.
 pub type MaxAge = Int where it >= 0

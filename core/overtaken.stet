@@ -28,7 +28,7 @@ spec fn are_marks_of<T: Owned>(marks: [Bool], points: [Point<T>]) -> Bool {
     and (every k in 0..points.size { marks[k] == rules.is_overtaken(points, points[k]) })
 }
 
-fn mark_overtaken<T: Owned>(series: Series<T>) -> List<Bool> {
+pub fn mark_overtaken<T: Owned>(series: Series<T>) -> List<Bool> {
   claim are_marks_of(result, series.points)
 
   points = series.points

@@ -1,7 +1,9 @@
 // Runs every keyed call on a million points, or as many as its argument says, and prints the times.
 // Each input has a shape that would make work for each pair of a key and a point, a key and a grid
 // time, or a column and a point take many minutes.
-import timealign { Column, Grid, KeyedSeries, Point, gap, join_keyed, keyed, observed }
+import timealign {
+  Column, Grid, KeyedSeries, Point, Reading, Sources, gap, join_keyed, keyed, observed,
+}
 import ./support/timing { measure, methods, sizes }
 
 type Log = KeyedSeries<Int, F64>
@@ -104,6 +106,47 @@ fn late_keys(size: Size) {
   })
 }
 
+// Many columns share one long series, each with a limit of its own, and the table has one row. Its
+// time is 0, and each shape has points on both sides that some or all columns have to pass over.
+fn shared_key(size: Size) {
+  half = size / 2
+  row = Grid.new(0, 0, step: 1)
+  for shape in Shape.all {
+    log = log_by(2 * half + 1, _ => 0, k => point_of(shape, k - half, half))
+    for (name, method) in methods() {
+      shortest = if shape is :far_fills and method is :nearest | :interpolate(_) { 1 } else { half }
+      columns = List.filled_by(size / 4, k => Column { key: 0, method, max_age: shortest + k })
+      measure(
+        "table, one key's {shape.name}, {name}",
+        size,
+        columns.size,
+        () => cells(log, row, columns),
+      )
+    }
+  }
+}
+
+type Shape = observations | gaps | overtaken_fills | far_fills | old_aggregates
+
+// The points at -`end` and `end` are observations, which every limit of `end` or more reaches.
+fn point_of(shape: Shape, time: Int, end: Int) -> Point<F64> {
+  if time.abs() == end { return observed(time, 1.0) }
+  reading: Reading<F64> = match shape {
+    :observations => :observed(1.0, time)
+    :gaps => :missing
+    :overtaken_fills => :filled(1.0, Sources { first: -end - 1, last: -end - 1 })
+    :far_fills if time == 0 => :missing
+    :far_fills => {
+      // Each is from the other side of the row, and only a longer limit reaches one that's closer.
+      source = if time < 0 { time + end } else { time - end }
+      :filled(1.0, Sources { first: source, last: source })
+    }
+    :old_aggregates => if time > 0 { :observed(1.0, time - 2 * end) } else { :missing }
+  }
+
+  Point { time, reading }
+}
+
 fn cells(log: Log, grid: Grid, columns: [Column<Int, F64>]) -> Int {
   log.table(grid, columns).sum(row => row.readings.count(reading => reading is not :missing))
 }
@@ -114,5 +157,6 @@ fn main() {
     many_keys(size)
     for key_count in [1, size.isqrt(), size] { mixed_keys(size, key_count) }
     late_keys(size)
+    shared_key(size)
   }
 }

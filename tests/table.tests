@@ -1,7 +1,9 @@
-import timealign { Column, Grid, KeyedSeries, Reading, Row, Sources, keyed, linear, observed }
-import ./helpers { all_methods, carried, quotes }
+import timealign {
+  Column, Grid, KeyedSeries, Reading, Row, Series, Sources, keyed, linear, observed,
+}
+import ./helpers { Symbols, all_methods, carried, quote, quotes }
 import ./keyed_model { Log, Sensor, alone, keyed_points }
-import ./model { Limit, Tick, reading_at }
+import ./model { Entry, Limit, Tick, points_of, reading_at }
 
 fn filled(value: F64, first: Int, last: Int) -> Reading<F64> {
   :filled(value, Sources { first, last })
@@ -64,4 +66,37 @@ test "a table agrees with the model of each column's key alone" (
       columns.map(each => reading_at(alone(points, each.key), time, each.method, each.max_age))
     Row { time, readings }
   })
+}
+
+test "columns that share a key get what resampling gives for each method and limit" (
+  entries: List<Entry>,
+) {
+  points = points_of(entries)
+  grid = Grid.new(-14, 14, step: 1)
+  columns = all_methods().flat_map(method => {
+    List.filled_by(26, limit => Column<Int, Int> { key: 0, method, max_age: limit })
+  })
+
+  rows = KeyedSeries.new(points.map(each => keyed(0, each))).table(grid, columns)
+  for c, column in columns {
+    regular = Series.new(points).resample(grid, column.method, column.max_age)
+    expect rows.map(row => row.readings[c]) == regular.points.map(each => each.reading)
+  }
+}
+
+test "a table may span all of the Ints" {
+  low = Int.min_value()
+  high = Int.max_value()
+  series = Symbols.new([quote("X", low, 1), quote("X", high, 2)])
+  columns: List<Column<Text, Int>> = [
+    Column { key: "X", method: :previous, max_age: none },
+    Column { key: "X", method: :next, max_age: none },
+    Column { key: "X", method: :nearest, max_age: high },
+  ]
+
+  expect series.table(Grid.new(low, high, step: high), columns).map(row => row.readings) == [
+    [:observed(1, low), :observed(1, low), :observed(1, low)],
+    [carried(1, low), carried(2, high), carried(1, low)],
+    [carried(1, low), carried(2, high), carried(2, high)],
+  ]
 }
