@@ -1,7 +1,8 @@
 // Runs every call on a million points, or as many as its argument says, and prints the times. Each
 // input has a shape that would make some repeated search, copy or scan take many minutes.
 import timealign { Grid, MaxAge, Method, Point, Series, gap, join, linear, observed }
-import ./support/timing { measure, methods, sizes }
+import ./support/keyed_jobs
+import ./support/timing { measure, methods }
 
 fn values_in(series: Series<F64>) -> Int {
   series.points.count(each => each.reading is not :missing)
@@ -168,12 +169,20 @@ fn unsorted(size: Size) {
 }
 
 fn main() {
-  for size in sizes() {
+  largest = if Env.args() is [arg] {
+    arg.to_int() else panic("expected a number of points")
+  } else {
+    1_000_000
+  }
+
+  // A job can't be stopped, so the smaller sizes let a slow one fail in seconds.
+  for size in [largest / 16, largest / 4, largest] {
     Console.print("{size} points")
     distinct_times(size)
     equal_times(size)
     overtaken_fills(size)
     intervals(size)
     unsorted(size)
+    keyed_jobs.run(size)
   }
 }

@@ -1,4 +1,4 @@
-// What the scripts that time the package share.
+// What the jobs of test/scale.stet share.
 import timealign { Method, linear }
 
 data WrongCount { job: Text, count: Int, expected: Int }
@@ -23,16 +23,4 @@ pub fn methods() -> List<(Str, Method<F64>)> {
     ("nearest", :nearest),
     ("interpolate", :interpolate(linear)),
   ]
-}
-
-// The numbers of points to try, up to a million or as many as the script's argument says.
-pub fn sizes() -> List<Int> {
-  largest = if Env.args() is [arg] {
-    arg.to_int() else panic("expected a number of points")
-  } else {
-    1_000_000
-  }
-
-  // A job can't be stopped, so the smaller sizes let a slow one fail in seconds.
-  [largest / 16, largest / 4, largest]
 }

@@ -1,10 +1,12 @@
-// Runs every keyed call on a million points, or as many as its argument says, and prints the times.
-// Each input has a shape that would make work for each pair of a key and a point, a key and a grid
-// time, or a column and a point take many minutes.
+// The keyed calls' jobs for test/scale.stet. Each input has a shape that would make work for each
+// pair of a key and a point, a key and a grid time, or a column and a point take many minutes.
+//
+// This isn't a script of its own, since `stet prove` refuses a program in this folder that leaves
+// out some of the package's lookups.
 import timealign {
   Column, Grid, KeyedSeries, Point, Reading, Sources, gap, join_keyed, keyed, observed,
 }
-import ./support/timing { measure, methods, sizes }
+import ./timing { measure, methods }
 
 type Log = KeyedSeries<Int, F64>
 
@@ -151,12 +153,9 @@ fn cells(log: Log, grid: Grid, columns: [Column<Int, F64>]) -> Int {
   log.table(grid, columns).sum(row => row.readings.count(reading => reading is not :missing))
 }
 
-fn main() {
-  for size in sizes() {
-    Console.print("{size} points")
-    many_keys(size)
-    for key_count in [1, size.isqrt(), size] { mixed_keys(size, key_count) }
-    late_keys(size)
-    shared_key(size)
-  }
+pub fn run(size: Size) {
+  many_keys(size)
+  for key_count in [1, size.isqrt(), size] { mixed_keys(size, key_count) }
+  late_keys(size)
+  shared_key(size)
 }
