@@ -9,6 +9,8 @@ pub fn keyed<K: Key + Owned + Copy, T: Owned>(
   take key: K,
   take point: Point<T>,
 ) -> KeyedPoint<K, T> {
+  claim identical(result.key, old key) and identical(result.point, old point)
+
   KeyedPoint { key, point }
 }
 
@@ -17,19 +19,50 @@ pub type KeyedSeries<K: Key + Owned + Copy, T: Owned + Copy> {
   pub readonly stream: List<KeyedPoint<K, T>>,
   by_key: Map<K, Series<T>>,
 }
+  claim keyed_rules.in_order(@stream)
+  claim is_split_of(@by_key, @stream)
+
+// Whether `by_key` has each key's points, and has the keys in the order of their first.
+spec fn is_split_of<K: Key + Owned + Copy, T: Owned + Copy>(
+  by_key: Map<K, Series<T>>,
+  stream: [KeyedPoint<K, T>],
+) -> Bool {
+  by_key.keys() == keyed_rules.keys_of(stream)
+    and (every each in stream { by_key.has(each.key) })
+    and (every key, own in by_key {
+      own.points.size > 0 and identical(own.points, keyed_rules.points_of(stream, key))
+    })
+    and (every j in 0..by_key.size {
+      every i in 0..j {
+        by_key.value_at(i).points[0].time <= by_key.value_at(j).points[0].time
+      }
+    })
+}
 
 pub KeyedSeries is Equal
 
 // Sorts the points by time, if they need it. Those with equal times are all kept, in the order
 // given, whatever their keys.
 pub fn KeyedSeries.new(take points: List<KeyedPoint<K, T>>) -> KeyedSeries<K, T> {
+  claim keeps_ties(result.stream, old points, (a, b) => a.point.time < b.point.time)
+  claim if keyed_rules.in_order(old points) { identical(result.stream, old points) }
+
+  proof sorting.unmoved_stream_keeps_ties(points)
   var stream = points
   if not stream.map(each => each.point.time).is_sorted() {
     sorting.sort_by_time(edit stream, each => each.point.time)
   }
 
   var by_key = Map<K, Series<T>>()
-  for each in stream {
+  for done, each in stream {
+    // The points that have been passed are split up, and none is later than the next.
+    invariant is_split_of(by_key, stream[..done])
+    invariant if done < stream.size {
+      every _, own in by_key {
+        every earlier in own.points { earlier.time <= stream[done].point.time }
+      }
+    }
+
     by_key.get_or_insert(each.key, Series { points: [] }).points.push(each.point)
   }
 
@@ -37,10 +70,18 @@ pub fn KeyedSeries.new(take points: List<KeyedPoint<K, T>>) -> KeyedSeries<K, T>
 }
 
 // Each key that has a point, in the order that they first appear in the stream.
-pub fn KeyedSeries.keys(self) -> List<K> { @by_key.keys() }
+pub fn KeyedSeries.keys(self) -> List<K> {
+  claim result == keyed_rules.keys_of(@stream)
+
+  @by_key.keys()
+}
 
 // A copy of one key's points, which is empty if the key is unknown.
-pub fn KeyedSeries.series(self, key: K) -> Series<T> { @by_key.get(key) else Series { points: [] } }
+pub fn KeyedSeries.series(self, key: K) -> Series<T> {
+  claim identical(result.points, keyed_rules.points_of(@stream, key))
+
+  @by_key.get(key) else Series { points: [] }
+}
 
 // Pairs each item with what its own key's series has for its time, or with :missing if the key is
 // unknown. `max_age` gives each key's limit, so `_ => 500` is one for them all. The items may be in

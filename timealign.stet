@@ -8,6 +8,7 @@ part keyed
 
 import ./core/grid as grids
 import ./core/intervals
+import ./core/keyed_rules
 import ./core/lookup
 import ./core/point
 import ./core/rules
