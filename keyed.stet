@@ -94,11 +94,48 @@ pub fn join_keyed<Item: Owned + Copy, K: Key + Owned + Copy, T: Owned + Copy>(
   method: Method<T>,
   max_age: fn(K) -> MaxAge?,
 ) -> List<Joined<Item, T>> {
+  claim result.size == items.size
+  claim every k, item in items {
+    key = key_of(item)
+    identical(result[k].item, item)
+      and identical(
+        result[k].reading,
+        keyed_rules.reading_at(series.stream, key, time_of(item), method, max_age(key)),
+      )
+  }
+
   var joined = items.map(item => Joined<Item, T> { item, reading: :missing })
-  for key, places in positions_by_key(items, key_of) {
+  groups = positions_by_key(items, key_of)
+  for key, places in groups {
+    // The items of the keys that are done have their answers, and the others have none yet.
+    invariant joined.size == items.size
+    invariant every k, item in items {
+      own_key = key_of(item)
+      identical(joined[k].item, item)
+        and if _rest.has(own_key) {
+          joined[k].reading is :missing
+        } else {
+          identical(
+            joined[k].reading,
+            keyed_rules.reading_at(series.stream, own_key, time_of(item), method, max_age(own_key)),
+          )
+        }
+    }
+
     own = series.by_key.get(key) else continue
     found = lookup.points_at_any(own, places.map(k => time_of(items[k])), method, max_age(key))
-    for j, each in take found { joined[places[j]].reading = each.reading }
+    spec before = joined
+    spec answers = found
+    for j, each in take found {
+      invariant joined.size == items.size
+      invariant every k, item in items {
+        identical(joined[k].item, item) and (key_of(item) == key or identical(joined[k], before[k]))
+      }
+
+      invariant every i in 0..j { identical(joined[places[i]].reading, answers[i].reading) }
+
+      joined[places[j]].reading = each.reading
+    }
   }
 
   joined
@@ -109,6 +146,14 @@ fn positions_by_key<Item: Owned, K: Key + Owned + Copy>(
   items: [Item],
   key_of: fn(Item) -> K,
 ) -> Map<K, List<Size>> {
+  claim every k, item in items { result.get(key_of(item)) is some(places) and places.has(k) }
+  claim every key, places in result {
+    (every k in places { k < items.size and key_of(items[k]) == key })
+      and (every j in 0..places.size {
+        every i in 0..j { places[i] < places[j] }
+      })
+  }
+
   var positions = Map<K, List<Size>>()
   for k, item in items { positions.get_or_insert(key_of(item), []).push(k) }
   positions
@@ -117,13 +162,36 @@ fn positions_by_key<Item: Owned, K: Key + Owned + Copy>(
 // Gives each missing point a value from its own key, if there's one within that key's `max_age`,
 // and leaves the others alone.
 pub fn KeyedSeries.fill(self, method: Method<T>, max_age: fn(K) -> MaxAge?) -> KeyedSeries<K, T> {
-  gaps = List.filled_by(@stream.size, k => k).filter(k => @stream[k].point.reading is :missing)
+  claim result.stream.size == @stream.size
+  claim every k, each in @stream {
+    if each.point.reading is :missing {
+      found = keyed_rules.reading_at(@stream, each.key, each.point.time, method, max_age(each.key))
+      result.stream[k].key == each.key
+        and result.stream[k].point.time == each.point.time
+        and identical(result.stream[k].point.reading, rules.marked_filled(found))
+    } else {
+      identical(result.stream[k], each)
+    }
+  }
+
+  gaps = point.find_gaps(@stream.map(each => each.point))
   found = join_keyed(gaps, k => @stream[k].key, k => @stream[k].point.time, self, method, max_age)
 
   var stream = copy @stream
-  for row in take found {
-    time = @stream[row.item].point.time
-    stream[row.item].point = Point { time, reading: row.reading.as_fill() }
+  for done, k in gaps {
+    // The gaps that have been passed have their answers, and nothing else has changed.
+    invariant stream.size == @stream.size
+    invariant every i in 0..done {
+      identical(stream[gaps[i]].point.reading, rules.marked_filled(found[i].reading))
+    }
+
+    invariant every i, each in @stream {
+      stream[i].key == each.key
+        and stream[i].point.time == each.point.time
+        and (each.point.reading is :missing or identical(stream[i], each))
+    }
+
+    stream[k].point = Point { time: @stream[k].point.time, reading: found[done].reading.as_fill() }
   }
 
   KeyedSeries.new(stream)

@@ -1,7 +1,9 @@
 // What a keyed series holds, in terms of its stream. As with rules.stet, this is written to be read
 // and never run.
 import ../timealign { KeyedPoint }
-import ./point { Point }
+import ./lookup { Method }
+import ./point { Point, Reading }
+import ./rules
 
 pub spec fn in_order<K: Key + Owned + Copy, T: Owned>(stream: [KeyedPoint<K, T>]) -> Bool {
   every j in 0..stream.size {
@@ -27,4 +29,15 @@ pub spec fn keys_of<K: Key + Owned + Copy, T: Owned + Copy>(stream: [KeyedPoint<
   last = stream.last() else return []
   earlier = keys_of(stream[..stream.size - 1])
   if earlier.has(last.key) { earlier } else { earlier + [last.key] }
+}
+
+// What the key's series would give alone.
+pub spec fn reading_at<K: Key + Owned + Copy, T: Owned + Copy>(
+  stream: [KeyedPoint<K, T>],
+  key: K,
+  time: Int,
+  method: Method<T>,
+  max_age: Int?,
+) -> Reading<T> {
+  rules.reading_at(points_of(stream, key), time, method, max_age)
 }
