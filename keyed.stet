@@ -205,8 +205,35 @@ pub fn KeyedSeries.resample(
   method: Method<T>,
   max_age: fn(K) -> MaxAge?,
 ) -> KeyedSeries<K, T> {
+  claim keyed_rules.occupies(
+    result.stream,
+    keyed_rules.slots(@stream, grid, grid.size, method is :previous),
+  )
+  claim every each in result.stream {
+    identical(
+      each.point.reading,
+      keyed_rules.reading_at(@stream, each.key, each.point.time, method, max_age(each.key)),
+    )
+  }
+
+  keys = @keys()
   var parts = List<Series<T>>()
-  for key, own in @by_key {
+  for j, key in keys {
+    invariant parts.size == j
+    invariant every i, part in parts {
+      interleaving.is_part(part, @stream, keys[i], grid, method is :previous)
+    }
+
+    invariant every i, part in parts {
+      every each in part.points {
+        identical(
+          each.reading,
+          keyed_rules.reading_at(@stream, keys[i], each.time, method, max_age(keys[i])),
+        )
+      }
+    }
+
+    own = @by_key.value_at(j)
     due = if method is :previous { grids.since(grid, own.points[0].time) } else { grid }
 
     // The keys are in order of their first points, so those that are left have no times either.
@@ -214,7 +241,9 @@ pub fn KeyedSeries.resample(
     parts.push(own.resample(due, method, max_age(key)))
   }
 
-  interleave(@keys(), parts)
+  proof interleaving.rows_occupy_slots(parts, @stream, grid, method is :previous, grid.size)
+  proof interleaving.rows_are_from_parts(keys, parts, 0)
+  KeyedSeries.new(interleaving.interleave(keys, parts))
 }
 
 // Summarizes each key's intervals as `Series.aggregate` does, but gives it no point before its
@@ -224,31 +253,66 @@ pub fn KeyedSeries.aggregate<K: Key + Owned + Copy, T: Owned + Copy, R: Owned + 
   grid: Grid,
   summarize: fn(key: K, values: [T], times: [Int]) -> R fails E,
 ) -> KeyedSeries<K, R> fails E {
+  claim if succeeds {
+    keyed_rules.occupies(result.stream, keyed_rules.slots(@stream, grid, grid.size, true))
+  }
+
+  claim if succeeds {
+    every each in result.stream {
+      end = each.point.time
+      rules.marks_summary(
+        each.point.reading,
+        rules.inside(keyed_rules.points_of(@stream, each.key), end - grid.step, end),
+      )
+    }
+  }
+
+  claim if succeeds {
+    every each in result.stream {
+      end = each.point.time
+      inside = rules.inside(keyed_rules.points_of(@stream, each.key), end - grid.step, end)
+      if each.point.reading is :observed(summary, _) {
+        if summarize(each.key, rules.values_of(inside), rules.times_of(inside)) returns expected {
+          identical(summary, expected)
+        }
+      }
+    }
+  }
+
+  keys = @keys()
   var parts = List<Series<R>>()
-  for key, own in @by_key {
+  for j, key in keys {
+    invariant parts.size == j
+    invariant every i, part in parts { interleaving.is_part(part, @stream, keys[i], grid, true) }
+    invariant every i, part in parts {
+      every each in part.points {
+        rules.marks_summary(
+          each.reading,
+          rules.inside(keyed_rules.points_of(@stream, keys[i]), each.time - grid.step, each.time),
+        )
+      }
+    }
+
+    invariant every i, part in parts {
+      every each in part.points {
+        inside =
+          rules.inside(keyed_rules.points_of(@stream, keys[i]), each.time - grid.step, each.time)
+        if each.reading is :observed(summary, _) {
+          if summarize(keys[i], rules.values_of(inside), rules.times_of(inside)) returns expected {
+            identical(summary, expected)
+          }
+        }
+      }
+    }
+
+    own = @by_key.value_at(j)
     due = grids.since(grid, own.points[0].time)
     parts.push(own.aggregate(due, (values, times) => summarize(key, values, times)))
   }
 
-  interleave(@keys(), parts)
-}
-
-// Merges the series of the first few keys, in order of time and then of the keys. They all end at
-// the end of one grid, and none is longer than the one before, so this only visits the points.
-fn interleave<K: Key + Owned + Copy, T: Owned + Copy>(
-  keys: [K],
-  take parts: List<Series<T>>,
-) -> KeyedSeries<K, T> {
-  var stream = List<KeyedPoint<K, T>>()
-  longest = parts.first()?.points.size else 0
-  for to_come in reverse 0..longest {
-    for j, own in parts {
-      if own.points.size <= to_come { break }
-      stream.push(keyed(keys[j], own.points[own.points.size - 1 - to_come]))
-    }
-  }
-
-  KeyedSeries.new(stream)
+  proof interleaving.rows_occupy_slots(parts, @stream, grid, true, grid.size)
+  proof interleaving.rows_are_from_parts(keys, parts, 0)
+  KeyedSeries.new(interleaving.interleave(keys, parts))
 }
 
 // One column of a table: whose readings it has, and how they're looked up.

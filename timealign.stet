@@ -7,6 +7,7 @@ pub module
 part keyed
 
 import ./core/grid as grids
+import ./core/interleaving
 import ./core/intervals
 import ./core/keyed_rules
 import ./core/lookup

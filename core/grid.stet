@@ -76,6 +76,12 @@ pub fn Grid.times(self) -> List<Int> {
 
 // The grid's times that are at or after `time`.
 pub fn since(grid: Grid, time: Int) -> Grid {
+  claim result.step == grid.step and result.size <= grid.size
+  claim result.size == 0 or result.first == grid.first + (grid.size - result.size) * grid.step
+  claim every k in 0..grid.size {
+    (grid.first + k * grid.step >= time) == (k >= grid.size - result.size)
+  }
+
   if time <= grid.first { return grid }
   skipped = (i128(time) - i128(grid.first) - 1) / i128(grid.step) + 1
   if skipped >= grid.size { return Grid { ..grid, size: 0 } }

@@ -1,6 +1,7 @@
 // What a keyed series holds, in terms of its stream. As with rules.stet, this is written to be read
 // and never run.
 import ../timealign { KeyedPoint }
+import ./grid { Grid }
 import ./lookup { Method }
 import ./point { Point, Reading }
 import ./rules
@@ -40,4 +41,41 @@ pub spec fn reading_at<K: Key + Owned + Copy, T: Owned + Copy>(
   max_age: Int?,
 ) -> Reading<T> {
   rules.reading_at(points_of(stream, key), time, method, max_age)
+}
+
+// Whether a key of the stream gets a point at a grid's `time`.
+pub spec fn is_due<K: Key + Owned + Copy, T: Owned + Copy>(
+  stream: [KeyedPoint<K, T>],
+  key: K,
+  time: Int,
+  looks_backward: Bool,
+) -> Bool {
+  points_of(stream, key).first() is some(first) and (not looks_backward or first.time <= time)
+}
+
+pub spec data Slot<K: Key + Owned + Copy> { key: K, time: Int }
+
+// The keys and times that the grid's first `count` times give, in order of time and then of the
+// keys.
+pub spec fn slots<K: Key + Owned + Copy, T: Owned + Copy>(
+  stream: [KeyedPoint<K, T>],
+  grid: Grid,
+  count: Int,
+  looks_backward: Bool,
+) -> [Slot<K>] {
+  if count <= 0 { return [] }
+  time = grid.first + (count - 1) * grid.step
+  due = keys_of(stream).filter(key => is_due(stream, key, time, looks_backward))
+  slots(stream, grid, count - 1, looks_backward) + due.map(key => Slot { key, time })
+}
+
+// Whether the points have these keys and times, in this order.
+pub spec fn occupies<K: Key + Owned + Copy, T: Owned>(
+  points: [KeyedPoint<K, T>],
+  places: [Slot<K>],
+) -> Bool {
+  points.size == places.size
+    and (every k, each in points {
+      each.key == places[k].key and each.point.time == places[k].time
+    })
 }
