@@ -123,6 +123,7 @@ pub fn join_keyed<Item: Owned + Copy, K: Key + Owned + Copy, T: Owned + Copy>(
     }
 
     own = series.by_key.get(key) else continue
+    prove every k in places { k < items.size }
     found = lookup.points_at_any(own, places.map(k => time_of(items[k])), method, max_age(key))
     spec before = joined
     spec answers = found
@@ -324,14 +325,60 @@ pub data Row<T: Owned> { time: Int, readings: List<Reading<T>> }
 // One row for each of the grid's times, with the readings in the order of the columns. A reading is
 // missing if its key is unknown, or has no value within the column's `max_age`.
 pub fn KeyedSeries.table(self, grid: Grid, columns: [Column<K, T>]) -> List<Row<T>> {
-  times = grid.times()
-  var found = List.filled(columns.size, List<Reading<T>>.filled(times.size, :missing))
-  for key, places in positions_by_key(columns, column => column.key) {
-    own = @by_key.get(key) else continue
-    queries =
-      places.map(c => lookup.Query { method: columns[c].method, max_age: columns[c].max_age })
-    for j, readings in take lookup.columns_at(own, times, queries) { found[places[j]] = readings }
+  claim result.size == grid.size
+  claim every k, row in result {
+    row.time == grid.first + k * grid.step
+      and row.readings.size == columns.size
+      and every c, column in columns {
+        identical(
+          row.readings[c],
+          keyed_rules.reading_at(@stream, column.key, row.time, column.method, column.max_age),
+        )
+      }
   }
 
-  List.filled_by(times.size, k => Row { time: times[k], readings: found.map(column => column[k]) })
+  times = grid.times()
+  var found = List.filled(columns.size, List<Reading<T>>.filled(times.size, :missing))
+  groups = positions_by_key(columns, column => column.key)
+  for key, places in groups {
+    // The columns of the keys that are done have their readings, and the others have none yet.
+    invariant found.size == columns.size
+    invariant every column in found { column.size == times.size }
+    invariant every c, column in columns {
+      found[c].size == times.size and every k, time in times {
+        if _rest.has(column.key) {
+          found[c][k] is :missing
+        } else {
+          identical(
+            found[c][k],
+            keyed_rules.reading_at(@stream, column.key, time, column.method, column.max_age),
+          )
+        }
+      }
+    }
+
+    own = @by_key.get(key) else continue
+    prove every c in places { c < columns.size }
+    queries =
+      places.map(c => lookup.Query { method: columns[c].method, max_age: columns[c].max_age })
+    answered = lookup.columns_at(own, times, queries)
+    spec before = found
+    spec answers = answered
+    for j, readings in take answered {
+      invariant found.size == columns.size
+      invariant every column in found { column.size == times.size }
+      invariant every c, column in columns { column.key == key or identical(found[c], before[c]) }
+      invariant every i in 0..j { identical(found[places[i]], answers[i]) }
+
+      found[places[j]] = readings
+    }
+  }
+
+  prove every column in found { column.size == times.size }
+  var rows = List<Row<T>>()
+  for k, time in times {
+    rows.push(Row { time, readings: List.filled_by(columns.size, c => found[c][k]) })
+  }
+
+  rows
 }

@@ -8,11 +8,14 @@
 // These claims aren't on the public functions, since there they would also be about what a user's
 // closure calls.
 import ./core/intervals
+import ./core/keyed_rules
 import ./core/lookup
 import ./core/overtaken
 import ./core/rules
 import ./core/sorting { sort_by_time }
-import ./timealign { Grid, MaxAge, Method, Point, Series, join }
+import ./timealign {
+  Column, Grid, KeyedPoint, KeyedSeries, MaxAge, Method, Point, Series, join, join_keyed,
+}
 
 pub fn cost_of_new(take points: List<Point<Int>>) {
   claim if rules.in_order(old points) { sort_by_time never called }
@@ -53,4 +56,37 @@ pub fn cost_of_aggregate(series: Series<Int>, grid: Grid) {
   claim intervals.collect_one.calls.size <= series.points.size
 
   _ = series.aggregate(grid, (values, _) => values.size)
+}
+
+// Of the keyed calls' work, these only rule out a sort.
+pub fn cost_of_keyed_new(take points: List<KeyedPoint<Int, Int>>) {
+  claim if keyed_rules.in_order(old points) { sort_by_time never called }
+
+  _ = KeyedSeries.new(points)
+}
+
+pub fn cost_of_keyed_join(
+  items: [KeyedPoint<Int, Int>],
+  series: KeyedSeries<Int, Int>,
+  method: Method<Int>,
+  max_age: MaxAge?,
+) {
+  claim if keyed_rules.in_order(items) { sort_by_time never called }
+
+  _ = join_keyed(items, item => item.key, item => item.point.time, series, method, _ => max_age)
+}
+
+pub fn cost_of_other_keyed_calls(
+  series: KeyedSeries<Int, Int>,
+  grid: Grid,
+  method: Method<Int>,
+  max_age: MaxAge?,
+  columns: [Column<Int, Int>],
+) {
+  claim sort_by_time never called
+
+  _ = series.fill(method, _ => max_age)
+  _ = series.resample(grid, method, _ => max_age)
+  _ = series.aggregate(grid, (_, values, _) => values.size)
+  _ = series.table(grid, columns)
 }

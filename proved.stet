@@ -3,7 +3,10 @@
 part proofs/ages, proofs/chains, proofs/counting, proofs/stable_order, proofs/ties
 
 import ./core/rules
-import ./timealign { Grid, MaxAge, Method, Point, Position, Reading, Series, join }
+import ./timealign {
+  Column, Grid, KeyedPoint, KeyedSeries, MaxAge, Method, Point, Position, Reading, Series, join,
+  join_keyed,
+}
 
 // The points up to and including `now`, in the order given.
 spec fn past(points: [Point<Int>], now: Int) -> [Point<Int>] {
@@ -607,4 +610,29 @@ pub fn make_every_call(take points: List<Point<Int>>, times: [Int], grid: Grid, 
   }
 
   _ = series.aggregate(grid, (values, _) => values[0])
+}
+
+// The same for a keyed series.
+pub fn make_every_keyed_call(
+  take points: List<KeyedPoint<Int, Int>>,
+  items: [(Int, Int)],
+  grid: Grid,
+  limits: Map<Int, MaxAge>,
+) {
+  claim never panics
+
+  series = KeyedSeries.new(points)
+  methods: [Method<Int>; 4] = [:previous, :next, :nearest, :interpolate(hold)]
+  for method in methods {
+    _ = join_keyed(items, item => item.0, item => item.1, series, method, key => limits.get(key))
+    _ = series.resample(grid, method, key => limits.get(key))
+    _ = series.fill(method, key => limits.get(key))
+    _ = series.table(grid, items.map(((key, other)) => Column {
+      key,
+      method,
+      max_age: limits.get(other),
+    }))
+  }
+
+  _ = series.aggregate(grid, (_, values, _) => values[0])
 }

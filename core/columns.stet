@@ -12,21 +12,37 @@ pub fn columns_at<T: Owned + Copy>(
   queries: [Query<T>],
 ) -> List<List<Reading<T>>> {
   require times.is_sorted()
+  claim result.size == queries.size
+  claim every j, query in queries {
+    result[j].size == times.size and every k, time in times {
+      identical(result[j][k], rules.reading_at(series.points, time, query.method, query.max_age))
+    }
+  }
+
+  // This is here for the reason that it's in points_at.
+  _ = Method<T>.interpolate(keep_earlier)
 
   points = series.points
   is_overtaken = overtaken.mark_overtaken(series)
   limits = queries.map(query => limit_of(query.max_age))
   reaches = queries.map(reach_of)
-  before = find_all_before(points, is_overtaken, times, reaches)
+  before = find_all_before(series, is_overtaken, times, reaches)
 
   // A fill and an aggregate may be different distances behind the time, so each has its own search.
-  fill_after = find_all_after(points, is_overtaken, times, reaches, fills: true)
-  other_after = find_all_after(points, is_overtaken, times, limits, fills: false)
+  fill_after = find_all_after(series, is_overtaken, times, reaches, fills: true)
+  other_after = find_all_after(series, is_overtaken, times, limits, fills: false)
 
-  List.filled_by(queries.size, j => List.filled_by(times.size, k => {
-    after = first_of(fill_after[j][k], other_after[j][k])
-    reading_from(points, before[j][k], after, times[k], queries[j])
-  }))
+  var columns = List<List<Reading<T>>>()
+  for j, query in queries {
+    prove fill_after[j].size == times.size and other_after[j].size == times.size
+    after = List.filled_by(times.size, k => first_of(fill_after[j][k], other_after[j][k]))
+    prove every k, time in times { are_sides(before[j][k], after[k], points, time, query) }
+    columns.push(
+      List.filled_by(times.size, k => reading_from(points, before[j][k], after[k], times[k], query))
+    )
+  }
+
+  columns
 }
 
 // How far on the other side of the time a fill's sources may be.
@@ -36,11 +52,24 @@ fn reach_of<T: Owned>(query: Query<T>) -> i128 {
 
 // For each reach and each time, the position of the last point that can precede it.
 fn find_all_before<T: Owned>(
-  points: [Point<T>],
+  series: Series<T>,
   is_overtaken: [Bool],
   times: [Int],
   reaches: [i128],
 ) -> List<List<Size?>> {
+  require is_overtaken.size == series.points.size, times.is_sorted()
+  claim result.size == reaches.size and every column in result { column.size == times.size }
+  claim if overtaken.are_marks_of(is_overtaken, series.points) {
+    every j, column in result {
+      every k, time in times {
+        column[k] == series.points.find_last_where(
+          point => rules.precedes(series.points, point, time, reaches[j])
+        )
+      }
+    }
+  }
+
+  points = series.points
   marks = List.filled_by(points.size, i => {
     source = if is_overtaken[i] { none } else { points[i].reading.sources()?.last }
     staircase.Mark { time: points[i].time, source }
@@ -51,12 +80,23 @@ fn find_all_before<T: Owned>(
 
 // The mirror image of find_all_before, among the fills alone or among the other points.
 fn find_all_after<T: Owned>(
-  points: [Point<T>],
+  series: Series<T>,
   is_overtaken: [Bool],
   times: [Int],
   reaches: [i128],
   fills: Bool,
 ) -> List<List<Size?>> {
+  require is_overtaken.size == series.points.size, times.is_sorted()
+  claim result.size == reaches.size and every column in result { column.size == times.size }
+  claim if overtaken.are_marks_of(is_overtaken, series.points) {
+    every j, column in result {
+      every k, time in times {
+        column[k] == first_after(series.points, time, reaches[j], fills)
+      }
+    }
+  }
+
+  points = series.points
   marks = List.filled_by(points.size, back => {
     i = points.size - 1 - back
     is_wanted = (points[i].reading is :filled(_, _)) == fills and not is_overtaken[i]
@@ -65,9 +105,28 @@ fn find_all_after<T: Owned>(
   })
 
   mirrored = List.filled_by(times.size, back => mirror(times[times.size - 1 - back]))
-  found = staircase.find_last(marks, mirrored, reaches)
-  found.map(column => {
-    List.filled_by(times.size, k => column[times.size - 1 - k].map(back => points.size - 1 - back))
+  var found = List<List<Size?>>()
+  for column in staircase.find_last(marks, mirrored, reaches) {
+    invariant every done in found {
+      every at in done {
+        if at is some(i) { i < points.size }
+      }
+    }
+
+    found.push(
+      List.filled_by(
+        times.size,
+        k => column[times.size - 1 - k].map(back => points.size - 1 - back),
+      )
+    )
+  }
+
+  found
+}
+
+spec fn first_after<T: Owned>(points: [Point<T>], time: Int, reach: Int, fills: Bool) -> Int? {
+  points.find_where(point => {
+    (point.reading is :filled(_, _)) == fills and rules.follows(points, point, time, reach, reach)
   })
 }
 
@@ -78,6 +137,21 @@ fn first_of(a: Size?, b: Size?) -> Size? {
   if a is some(i) and b is some(j) { min(i, j) } else { a else b }
 }
 
+// Whether these are the points that the query looks at, before their ages are checked.
+spec fn are_sides<T: Owned>(
+  before: Int?,
+  after: Int?,
+  points: [Point<T>],
+  time: Int,
+  query: Query<T>,
+) -> Bool {
+  reach = reach_of(query)
+  before == points.find_last_where(point => rules.precedes(points, point, time, reach))
+    and after == points.find_where(
+      point => rules.follows(points, point, time, reach, limit_of(query.max_age))
+    )
+}
+
 // What the query gives for `time`, from the points that were found on either side of it.
 fn reading_from<T: Owned + Copy>(
   points: [Point<T>],
@@ -86,9 +160,15 @@ fn reading_from<T: Owned + Copy>(
   time: Int,
   query: Query<T>,
 ) -> Reading<T> {
+  require if before is some(at) { at < points.size }
+  require if after is some(at) { at < points.size }
+  claim if are_sides(before, after, points, time, query) {
+    identical(result, rules.reading_at(points, time, query.method, query.max_age))
+  }
+
   limit = limit_of(query.max_age)
-  earlier = pick(points, if_fresh(points, before, time, limit))
-  later = pick(points, if_fresh(points, after, time, limit))
+  earlier = if_fresh(pick(points, before), time, limit)
+  later = if_fresh(pick(points, after), time, limit)
   answer = match query.method {
     :previous => carry(earlier, time)
     :next => carry(later, time)
@@ -99,7 +179,6 @@ fn reading_from<T: Owned + Copy>(
   answer.reading
 }
 
-fn if_fresh<T: Owned>(points: [Point<T>], found: Size?, time: Int, limit: i128) -> Size? {
-  at = try found
-  if is_fresh(points[at], time, limit) { at } else { none }
+fn if_fresh<T: Owned>(found: read Point<T>?, time: Int, limit: i128) -> read Point<T>? {
+  if is_fresh(try found, time, limit) { found } else { none }
 }

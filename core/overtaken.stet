@@ -23,7 +23,7 @@ pub fn Candidates.is_overtaken(edit self, at: Size) -> Bool {
   @overtaken[at]
 }
 
-spec fn are_marks_of<T: Owned>(marks: [Bool], points: [Point<T>]) -> Bool {
+pub spec fn are_marks_of<T: Owned>(marks: [Bool], points: [Point<T>]) -> Bool {
   marks.size == points.size
     and (every k in 0..points.size { marks[k] == rules.is_overtaken(points, points[k]) })
 }

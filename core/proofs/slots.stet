@@ -17,8 +17,19 @@ pub spec fn is_part<K: Key + Owned + Copy, T: Owned + Copy, R: Owned>(
     })
 }
 
-// Whether these are the parts of the first few keys, none is longer than the one before, and the
-// other keys are never due.
+// Whether both keys have points, and the first of `key` is no later than that of `other`.
+spec fn starts_by<K: Key + Owned + Copy, T: Owned + Copy>(
+  stream: [KeyedPoint<K, T>],
+  key: K,
+  other: K,
+) -> Bool {
+  keyed_rules.points_of(stream, key).first() is some(a)
+    and keyed_rules.points_of(stream, other).first() is some(b)
+    and a.time <= b.time
+}
+
+// Whether these are the parts of the first few keys, the keys are in order of their first points,
+// and the other keys are never due.
 pub spec fn are_parts<K: Key + Owned + Copy, T: Owned + Copy, R: Owned>(
   parts: [Series<R>],
   stream: [KeyedPoint<K, T>],
@@ -28,8 +39,8 @@ pub spec fn are_parts<K: Key + Owned + Copy, T: Owned + Copy, R: Owned>(
   keys = keys_of(stream)
   parts.size <= keys.size
     and (every j, part in parts { is_part(part, stream, keys[j], grid, looks_backward) })
-    and (every j in 0..parts.size {
-      every i in 0..j { parts[i].points.size >= parts[j].points.size }
+    and (every j in 0..keys.size {
+      every i in 0..j { starts_by(stream, keys[i], keys[j]) }
     })
     and (every j in parts.size..keys.size {
       every k in 0..grid.size {
