@@ -60,7 +60,7 @@ pub fn find_last(marks: [Mark], times: [Int], reaches: [i128]) -> List<List<Size
 
       invariant every c in 0..j { is_last(found[c][k], marks, time, reaches[c]) }
 
-      at = last_step_by(steps, i128(time) + reach)
+      at = last_within(steps, time, reach)
       prove is_last(at, marks, time, reach)
       found[j][k] = at
     }
@@ -106,7 +106,8 @@ fn add(edit steps: List<Step>, step: Step) {
 
 // The answer is nearly always the top step or the one below, so this searches from there, in
 // strides that double.
-fn last_step_by(steps: [Step], latest: i128) -> Size? {
+fn last_within(steps: [Step], time: Int, reach: i128) -> Size? {
+  spec latest = time + reach
   claim if rise(steps) {
     if result is some(at) {
       (any step in steps { step.at == at and step.source <= latest })
@@ -117,9 +118,13 @@ fn last_step_by(steps: [Step], latest: i128) -> Size? {
   }
 
   var stride = 1
-  while stride < steps.size and steps[steps.size - stride].source > latest { stride *= 2 }
+  while stride < steps.size and not is_within(steps[steps.size - stride], time, reach) {
+    stride *= 2
+  }
 
   start = max(steps.size - stride, 0)
-  end = start + steps[start..].partition_point(step => step.source <= latest)
+  end = start + steps[start..].partition_point(step => is_within(step, time, reach))
   if end > 0 { steps[end - 1].at } else { none }
 }
+
+fn is_within(step: Step, time: Int, reach: i128) -> Bool { i128(step.source) - i128(time) <= reach }
