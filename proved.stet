@@ -1,11 +1,18 @@
 // The harms that must never happen, proved of the package's real calls. This file has no
 // "pub module" line, so users can't import it.
-part proofs/ages, proofs/chains, proofs/counting, proofs/stable_order, proofs/ties
+part proved_keyed
+part proofs/ages
+part proofs/chains
+part proofs/counting
+part proofs/keyed_futures
+part proofs/stable_order
+part proofs/ties
 
+import ./core/keyed_rules
 import ./core/rules
 import ./timealign {
-  Column, Grid, KeyedPoint, KeyedSeries, MaxAge, Method, Point, Position, Reading, Series, join,
-  join_keyed,
+  Column, Grid, Joined, KeyedPoint, KeyedSeries, MaxAge, Method, Point, Position, Reading, Series,
+  join, join_keyed,
 }
 
 // The points up to and including `now`, in the order given.
