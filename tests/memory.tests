@@ -1,6 +1,9 @@
 // A call's memory has to be in proportion to its input and output, even if values differ in size.
 import tasks
-import timealign { Grid, Method, Point, Position, Reading, Series, join, observed }
+import timealign {
+  Column, Grid, KeyedSeries, Method, Point, Position, Reading, Series, join, join_keyed, keyed,
+  observed,
+}
 import ./model { Entry, Limit, Tick, points_of }
 
 const small = "a"
@@ -73,6 +76,58 @@ test "no call holds many more copies of a value than it returns" (
       // The first part is room for the small values, and is a third of one crowd of large ones.
       allowed = (1 << 20) + 3 * returned * large_size
       expect within_memory(allowed, () => marked_in_result(heavy, call, method, limit)) == returned
+    }
+  }
+}
+
+type KeyedCall = join | resample | fill | aggregate | rows
+
+// Like marked_in_result, for the points of one key.
+fn marked_in_keyed_result(
+  series: KeyedSeries<Int, Text>,
+  call: KeyedCall,
+  method: Method<Text>,
+  limit: Limit?,
+) -> Int {
+  grid = Grid.new(-12, 12, step: 1) catch _ { panic("it's a valid grid") }
+  answer = match call {
+    :join => {
+      times = series.stream.map(each => each.point.time)
+      rows = join_keyed(times, _ => 0, time => time, series, method, _ => limit)
+      return rows.count(row => is_marked(row.reading))
+    }
+    :resample => series.resample(grid, method, _ => limit)
+    :fill => series.fill(method, _ => limit)
+    :aggregate => series.aggregate(grid, (_, values, _) => values[values.size - 1])
+    :rows => {
+      rows = series.table(grid, [Column { key: 0, method, max_age: limit }])
+      return rows.count(row => is_marked(row.readings[0]))
+    }
+  }
+
+  answer.stream.count(each => is_marked(each.point.reading))
+}
+
+fn under_one_key(series: Series<Text>) -> KeyedSeries<Int, Text> {
+  KeyedSeries.new(series.points.map(point => keyed(0, point)))
+}
+
+test "no keyed call holds many more copies of a value than it returns" (
+  entries: Entries,
+  time: Tick,
+  limit: Limit?,
+) {
+  light = under_one_key(crowded(entries, time, "x"))
+  heavy = under_one_key(crowded(entries, time, "x".repeat(large_size)))
+  methods: [Method<Text>; 4] = [:previous, :next, :nearest, :interpolate(hold)]
+  for call in KeyedCall.all {
+    for method in methods {
+      returned = marked_in_keyed_result(light, call, method, limit)
+
+      // A keyed series holds each value twice, so this allows one more copy than a plain call has.
+      allowed = (1 << 20) + 4 * returned * large_size
+      expect within_memory(allowed, () => marked_in_keyed_result(heavy, call, method, limit))
+        == returned
     }
   }
 }
