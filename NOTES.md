@@ -1,7 +1,10 @@
 # Notes
 
 ## Open questions about the spec
-None.
+- Is a small factor of log n acceptable in one corner of rule 7? A table's columns share one pass over
+  their key's points. But a reading that has to pass over n fills or aggregates, whose sources are all
+  different and out of its reach, takes about 2 log n steps. With any number of unsorted limits on one
+  key, I know no simple way around that. Observations, gaps and overtaken fills never add to n.
 
 ## Rules that must always hold
 1. Looking backward never sees the future: adding or changing later items doesn't alter what

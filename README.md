@@ -92,8 +92,91 @@ interpolation. `at` is the point's own time, or for an aggregate that of its new
 A call on ten million sorted floats takes about half a second. One that meets a fill goes over the whole
 series to find those that are overtaken, so ask for many times in one call, and not one in each.
 
+## Many symbols or sensors
+A `KeyedSeries` holds points that each have a key. A key can be anything that a Map's can, such as text,
+an integer or a pair. All of the rules above apply within each key.
+
+```stet
+import local/timealign { Column, Grid, KeyedSeries, join_keyed, keyed, linear, observed }
+
+data Order { symbol: Text, placed: Int }
+
+fn main() {
+  // Pair each order with its own symbol's latest quote. X's go stale sooner than the others'.
+  quotes = KeyedSeries<Text, Int>.new([
+    keyed("Y", observed(1, 50)),
+    keyed("X", observed(2, 10)),
+    keyed("X", observed(5, 12)),
+  ])
+
+  orders = [Order { symbol: "Y", placed: 9 }, Order { symbol: "X", placed: 9 }]
+  priced = join_keyed(
+    orders,
+    order => order.symbol,
+    order => order.placed,
+    quotes,
+    :previous,
+    max_age: symbol => if symbol == "X" { 2 } else { 10 },
+  )
+
+  for row in priced {
+    price = row.reading.value().map(value => "{value}") else "no fresh quote"
+    Console.print("{row.item.symbol}: {price}")
+  }
+
+  // Line up a door and a thermometer, every 10 minutes.
+  log = KeyedSeries<Text, F64>.new([
+    keyed("degrees", observed(0, 18.0)),
+    keyed("door", observed(4, 1.0)),
+    keyed("door", observed(25, 0.0)),
+    keyed("degrees", observed(40, 26.0)),
+  ])
+
+  columns: List<Column<Text, F64>> = [
+    Column { key: "door", method: :previous, max_age: 10 },
+    Column { key: "degrees", method: :interpolate(linear), max_age: none },
+  ]
+
+  for row in log.table(Grid.new(0, 30, step: 10), columns) {
+    cells = row.readings.map(reading => reading.value().map(value => "{value}") else "-")
+    Console.print("{row.time}: {cells.join(" ")}")
+  }
+}
+```
+```text
+Y: 50
+X: no fresh quote
+0: - 18
+10: 1 20
+20: - 22
+30: 0 24
+```
+
+| Call | What it gives |
+|-|-|
+| `KeyedSeries.new(points)` | A keyed series, from `keyed(key, point)` points in any order. |
+| `log.stream` | Every `point` with its `key`, in order of time. Equal times keep the order given, even across keys. Merge late readings with `KeyedSeries.new(log.stream + late)`. |
+| `log.keys()` | Each key that has a point, even a gap, in the order that they first appear in the stream. |
+| `log.series(key)` | A copy of one key's points, as a `Series`. It's empty for an unknown key. |
+| `join_keyed(items, key_of, time_of, log, method, max_age)` | An `item` and a `reading` from its own key, for each of your items, in your order. An unknown key gives missing. |
+| `log.fill(method, max_age)` | The same keys and times in the same order, with each gap filled from its own key. |
+| `log.resample(grid, method, max_age)` | A keyed series, in order of grid time and then of `log.keys()`. |
+| `log.aggregate(grid, (key, values, times) => …)` | The same, with a summary of each key's intervals. |
+| `log.table(grid, columns)` | A row for each grid time, with its `time`, and in `readings` one for each `Column { key, method, max_age }`, in your order. An unknown key gives missing. |
+
+- **`max_age` is a function of the key** in `join_keyed`, `fill` and `resample`. Write `_ => 500` for
+  one limit, `_ => none` for none, or `key => limits[key]` for a `Map` of `MaxAge?` that has every key
+  of the series. `limits.get(key)` would give no limit to a key that you left out.
+- **Looking backward doesn't reveal a key early.** By `:previous`, and in `aggregate`, a key has no point
+  at the grid times before its own first point. If that's all of them, it isn't in the result. By the
+  other methods, every key has a point at every grid time. A table leaves nothing out.
+- **A keyed series holds each point twice,** in its stream and under its key, so its values and your
+  summaries have to be ones that can be copied.
+
+A keyed call on a million sorted floats takes 0.1 to 0.5 s, whether they have one key or a million.
+
 ## What's proved
-The proofs are for series of Ints. Other types run the same code, and some are tested.
+The proofs are for series of Ints, with Ints as keys. Other types run the same code, and some are tested.
 
 **Each call's answer** (beside its code)
 - `join`, `resample` and `fill` give one answer for each item, grid time or point, and it's the one
@@ -105,8 +188,12 @@ The proofs are for series of Ints. Other types run the same code, and some are t
   They fail only if the step is below 1, or the grid would pass 2^56 times or the largest Int.
 - `observed` and `gap` make the points that you asked for. `reading.value()` and `reading.sources()`
   give what the reading holds, and are none only if it's missing.
+- `KeyedSeries.new` sorts in the same way, and `keys` and `series` give what the stream holds.
+- `join_keyed`, `table` and the keyed `fill`, `resample` and `aggregate` give exactly the items, keys and
+  times described above, in that order, and each reading is the one that the rules give from that key's
+  points (core/keyed_rules.stet).
 
-**What can't go wrong** (proved.stet)
+**What can't go wrong** (proved.stet and proved_keyed.stet)
 - Adding or changing later points never alters the result for an earlier time. That holds from your
   unsorted list, through `Series.new` and any chain of `aggregate` and of `join`, `resample` and `fill`
   by `:previous`. The chain has to keep the same grids and items, and your summary has to depend only on
@@ -126,13 +213,19 @@ The proofs are for series of Ints. Other types run the same code, and some are t
   aggregate is dated by its newest observation. That's proved for a series whose values are their times,
   with the largest as each summary.
 - On a `Grid.covering` of all your points, the intervals' counts add up to the number of observations.
-- `Series.new`, `join`, `resample`, `fill` and `aggregate` never panic, given enough memory and
-  functions that don't.
+- Each reading that `join_keyed`, `table` or the keyed `fill` or `resample` looks up is what `join` gives
+  from a series of only that key's points, except that `fill` marks it as filled.
+- If two keyed series' streams are the same up to some time, whatever points and keys come later, so are
+  the results of `aggregate`, and of `join_keyed`, `fill`, `resample` and a table's columns by
+  `:previous`. The earlier results have the same readings and keys, in the same order. Your limits and
+  your summary have to depend only on their arguments.
+- `Series.new`, `join`, `resample`, `fill`, `aggregate`, their keyed versions and `table` never panic,
+  given enough memory and functions that don't.
 
 **Cost on sorted input,** equal timestamps included (linear_cost.stet)
 - No call uses `sort_by_time`, the package's one sort. A change that called one of std's sorts directly
   would get past this proof.
-- A lookup's search tests at most `points + times` points in each direction, and each call works out
+- In the calls without keys, a lookup's search tests at most `points + times` points in each direction, and each call works out
   which fills are overtaken at most once. `aggregate` tests at most `points + intervals + 1` to find its
   intervals, and gathers at most `points`. Copies and other loops aren't counted, and nor is the work
   of finding the overtaken fills.
@@ -141,14 +234,21 @@ The proofs are for series of Ints. Other types run the same code, and some are t
 - That the rest of the work on sorted input is linear. test/scale.stet times each call on a million
   points, with long runs of gaps, fills, overtaken fills and equal timestamps, and with empty and crowded
   intervals. Its limit catches quadratic work, but not a factor of log n.
+- That keyed calls are linear too. The same script tries from one key to a million, grids that are mostly
+  before the keys' first points, and 250,000 columns that share a key. One case isn't quite linear: if a
+  table's reading has to pass over n fills or aggregates whose sources are all different and out of its
+  reach, that takes about 2 log n steps.
+- That later points in an unsorted list don't change the earlier part of a keyed series' stream. The
+  proof that keyed calls ignore the future starts from the stream.
 - That a call holds at most a few copies of a value for each time that it returns it.
 - That a program can add the package and be released, even if it says `must not panic`, or its values
-  hold a Map (test/backtest.sh and test/importer.sh).
+  hold a Map (test/backtest.sh, test/importer.sh and slow/keyed_importer.sh).
+- That the examples on this page print what they show (test/readme.sh).
 - The arithmetic of `linear` and `fraction`, and that `linear` stays between two finite values.
 - Which error a grid fails with, and that a failure in your summary function reaches you.
 
 The tests also compare each call with a slow model, and try random chains of calls for look-ahead,
-stale values and hidden late readings.
+stale values, hidden late readings and leaks between keys.
 
 ## What's checked at run time
 These panic: a `max_age` that's negative, and a `Point`, `Sources` or `Position` that you build by hand
