@@ -343,7 +343,6 @@ pub fn KeyedSeries.table(self, grid: Grid, columns: [Column<K, T>]) -> List<Row<
   for key, places in groups {
     // The columns of the keys that are done have their readings, and the others have none yet.
     invariant found.size == columns.size
-    invariant every column in found { column.size == times.size }
     invariant every c, column in columns {
       found[c].size == times.size and every k, time in times {
         if _rest.has(column.key) {
@@ -358,14 +357,12 @@ pub fn KeyedSeries.table(self, grid: Grid, columns: [Column<K, T>]) -> List<Row<
     }
 
     own = @by_key.get(key) else continue
-    prove every c in places { c < columns.size }
     queries =
       places.map(c => lookup.Query { method: columns[c].method, max_age: columns[c].max_age })
     answered = lookup.columns_at(own, times, queries)
     spec before = found
     spec answers = answered
     for j, readings in take answered {
-      invariant found.size == columns.size
       invariant every column in found { column.size == times.size }
       invariant every c, column in columns { column.key == key or identical(found[c], before[c]) }
       invariant every i in 0..j { identical(found[places[i]], answers[i]) }
@@ -374,7 +371,6 @@ pub fn KeyedSeries.table(self, grid: Grid, columns: [Column<K, T>]) -> List<Row<
     }
   }
 
-  prove every column in found { column.size == times.size }
   var rows = List<Row<T>>()
   for k, time in times {
     rows.push(Row { time, readings: List.filled_by(columns.size, c => found[c][k]) })

@@ -107,12 +107,6 @@ fn find_all_after<T: Owned>(
   mirrored = List.filled_by(times.size, back => mirror(times[times.size - 1 - back]))
   var found = List<List<Size?>>()
   for column in staircase.find_last(marks, mirrored, reaches) {
-    invariant every done in found {
-      every at in done {
-        if at is some(i) { i < points.size }
-      }
-    }
-
     found.push(
       List.filled_by(
         times.size,

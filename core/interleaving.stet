@@ -22,7 +22,6 @@ pub fn interleave<K: Key + Owned + Copy, T: Owned + Copy>(
     spec before = stream
     for j, own in parts {
       invariant identical(stream, before + row(keys[..j], parts, to_come))
-      invariant every i in 0..j { parts[i].points.size > to_come }
 
       if own.points.size <= to_come { break }
       stream.push(KeyedPoint { key: keys[j], point: own.points[own.points.size - 1 - to_come] })

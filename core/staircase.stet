@@ -43,7 +43,6 @@ pub fn find_last(marks: [Mark], times: [Int], reaches: [i128]) -> List<List<Size
     }
 
     while passed < marks.size and marks[passed].time <= time {
-      invariant 0 <= passed <= marks.size and stand_for(steps, marks, passed)
       invariant every i in 0..passed { marks[i].time <= time }
 
       if marks[passed].source is some(source) { add(edit steps, Step { at: passed, source }) }
@@ -52,15 +51,11 @@ pub fn find_last(marks: [Mark], times: [Int], reaches: [i128]) -> List<List<Size
 
     prove every i in passed..marks.size { marks[i].time > time }
     for j, reach in reaches {
-      invariant found.size == reaches.size
-      invariant every c, column in found {
-        column.size == times.size
-          and every i in 0..k { is_last(column[i], marks, times[i], reaches[c]) }
-      }
-
       invariant every c in 0..j { is_last(found[c][k], marks, time, reaches[c]) }
 
       at = last_within(steps, time, reach)
+
+      // A later mark that could serve would be a step, or be hidden by one that's within reach too.
       prove is_last(at, marks, time, reach)
       found[j][k] = at
     }

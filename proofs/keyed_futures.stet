@@ -26,8 +26,6 @@ spec fn known_part(stream: [KeyedPoint<Int, Int>], now: Int) -> [KeyedPoint<Int,
 proof fn known_parts_are_equal(a: [KeyedPoint<Int, Int>], b: [KeyedPoint<Int, Int>], now: Int) {
   require keyed_rules.in_order(a), keyed_rules.in_order(b), streams_agree(a, b, now)
   claim known_part(a, now) == known_part(b, now)
-
-  prove known_count(a, now) == known_count(b, now)
 }
 
 proof fn known_points_come_first(stream: [KeyedPoint<Int, Int>], key: Int, now: Int) {
@@ -38,9 +36,6 @@ proof fn known_points_come_first(stream: [KeyedPoint<Int, Int>], key: Int, now: 
 
   if stream.last() is some(last) and last.point.time > now {
     known_points_come_first(stream[..stream.size - 1], key, now)
-    prove known_part(stream, now) == known_part(stream[..stream.size - 1], now)
-  } else {
-    prove known_part(stream, now) == stream
   }
 }
 
@@ -104,9 +99,6 @@ proof fn later_keys_are_not_due(stream: [KeyedPoint<Int, Int>], now: Int, time: 
       key => keyed_rules.is_due(rest, key, time, true),
     )
     prove due_keys(stream, time) == due_keys(rest, time)
-    prove known_part(stream, now) == known_part(rest, now)
-  } else {
-    prove known_part(stream, now) == stream
   }
 }
 
@@ -148,6 +140,7 @@ proof fn resamplings_agree(
     }
   }
 
+  // The earlier slots and readings both depend only on the part of the streams that they share.
   known_parts_are_equal(a.stream, b.stream, now)
   slots_agree(a.stream, b.stream, now, grid, grid.size)
   slots_agree(b.stream, a.stream, now, grid, grid.size)
@@ -193,8 +186,5 @@ proof fn only_known_points_are_inside(
 
   if stream.last() is some(last) and last.point.time > now {
     only_known_points_are_inside(stream[..stream.size - 1], key, now, start, end)
-    prove known_part(stream, now) == known_part(stream[..stream.size - 1], now)
-  } else {
-    prove known_part(stream, now) == stream
   }
 }
