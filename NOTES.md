@@ -1,10 +1,13 @@
 # Notes
 
 ## Open questions about the spec
-- Is a small factor of log n acceptable in one corner of rule 7? A table's columns share one pass over
-  their key's points. But a reading that has to pass over n fills or aggregates, whose sources are all
-  different and out of its reach, takes about 2 log n steps. With any number of unsorted limits on one
-  key, I know no simple way around that. Observations, gaps and overtaken fills never add to n.
+- Should `:previous` leave the whole of a long dropout empty? The width limit's ticket says so ("by any
+  method"), but a dropout's full width depends on the observation that ends it, and rule 1 forbids
+  looking at that. So rule 1 wins: `:previous` measures from the last observation to the time asked for.
+  With observations at 10 and 35 and a width limit of 15, it still fills up to 25, just as it would have
+  before 35 arrived. For the same reason, a time before the first observation is too wide for any limit,
+  even if a fill could serve it. All of the ticket's cases hold. Emptying the whole dropout would need a
+  new method that's declared to look ahead.
 
 ## Rules that must always hold
 1. Looking backward never sees the future: adding or changing later items doesn't alter what
@@ -20,18 +23,27 @@
 5. Filling gaps never changes a value that I already had.
 6. Each observation that the grid covers counts in exactly one interval, stamped at its end.
 7. On sorted input, the work is linear in input plus output, however many keys there are and however
-   they're mixed.
+   they're mixed, and however long the dropouts are. The owner accepts one exception: a table's reading
+   that has to pass over n fills or aggregates, whose sources are all different and out of its reach,
+   takes about 2 log n steps. Observations, gaps and overtaken fills never add to n.
 8. Fills never change what I get at an observation's own time.
 9. In a series without aggregates, previous never gives me a value from before the latest observation
    at or before my time, and next never gives me one from after the first observation at or after it.
 10. One key's points never affect another key's readings. Each reading is exactly what its key's series
     would give alone.
+11. A width limit only ever turns an answer into missing. It never does so at an observation's own time,
+    and filling still keeps every value that I had.
+12. Programs that give no width limit run unchanged, with the same answers and speed.
 
 ## Other rules that a user would notice
 - An aggregate is as old as its newest observation.
 - Fills don't count in an aggregate.
 - The limit applies to both ends of an interpolation, counted from the time asked for.
-- `none` means no limit, and README.md warns that `MaxAge.of` gives it for a negative number.
+- `none` means no limit, and README.md warns that `MaxAge.of` and `MaxWidth.of` give it for a negative
+  number.
+- An observation or an aggregate ends a dropout even if it's too old for `max_age`.
+- Dropouts are those of the series that a call is given. Resampling keeps only the observations that are
+  on the grid, so its result may have wider ones.
 - Lookups pass over missing points, so a gap doesn't hide the value before it.
 - Among the points that aren't passed over, "previous", "next" and "nearest" go by the points' own times,
   and the limit goes by their sources. If the previous point's value was observed too long before the
@@ -45,7 +57,7 @@
   more than 2^56 times, or if it would end after the largest Int. Results are held in memory, so check
   `grid.size` if the bounds come from outside.
 - A key's first point may be a gap or a fill. Resampling by previous and aggregating start there too.
-- A keyed call asks for a key's limit at most once, and only if the key is in the series and has an
-  answer to give.
+- A keyed call asks for each of a key's limits at most once, and only if the key is in the series and has
+  an answer to give.
 - A keyed aggregate summarizes one key at a time, in the order of the keys, and stops at the first
   failure in that order.
