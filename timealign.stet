@@ -6,6 +6,7 @@ pub module
 
 part keyed
 
+import ./core/dropouts
 import ./core/grid as grids
 import ./core/interleaving
 import ./core/intervals
@@ -21,6 +22,7 @@ pub type Point<T: Owned> = point.Point<T>
 pub type Method<T: Owned> = lookup.Method<T>
 pub type Position = lookup.Position
 pub type MaxAge = lookup.MaxAge
+pub type MaxWidth = dropouts.MaxWidth
 pub type Grid = grids.Grid
 pub type GridError = grids.GridError
 
@@ -54,31 +56,41 @@ pub fn Series.new(take points: List<Point<T>>) -> Series<T> {
   Series { points: ordered }
 }
 
-// One point for each of the grid's times, which is missing if there's no value within `max_age`.
+// One point for each of the grid's times, which is missing if there's no value within `max_age`,
+// or the time is in a dropout that's wider than `max_width`. A dropout is the time strictly between
+// two neighboring observations. :previous never looks ahead, so it measures one only up to the
+// time.
 pub fn Series.resample<T: Owned + Copy>(
   self,
   grid: Grid,
   method: Method<T>,
   max_age: MaxAge?,
+  max_width: MaxWidth? = none,
 ) -> Series<T> {
   claim result.points.size == grid.size
   claim every k, each in result.points {
     each.time == grid.first + k * grid.step
-      and identical(each.reading, rules.reading_at(@points, each.time, method, max_age))
+      and identical(each.reading, rules.bridged_at(@points, each.time, method, max_age, max_width))
   }
 
-  Series { points: lookup.points_at(self, grid.times(), method, max_age) }
+  Series { points: lookup.bridged_at(self, grid.times(), method, max_age, max_width) }
 }
 
 // Gives each missing point a value, if there's one within `max_age`, and leaves the others alone.
-pub fn Series.fill<T: Owned + Copy>(self, method: Method<T>, max_age: MaxAge?) -> Series<T> {
+// A gap stays missing in a dropout that's wider than `max_width`, as `resample` measures it.
+pub fn Series.fill<T: Owned + Copy>(
+  self,
+  method: Method<T>,
+  max_age: MaxAge?,
+  max_width: MaxWidth? = none,
+) -> Series<T> {
   claim result.points.size == @points.size
   claim every k, each in @points {
     if each.reading is :missing {
       result.points[k].time == each.time
         and identical(
           result.points[k].reading,
-          rules.marked_filled(rules.reading_at(@points, each.time, method, max_age)),
+          rules.marked_filled(rules.bridged_at(@points, each.time, method, max_age, max_width)),
         )
     } else {
       identical(result.points[k], each)
@@ -87,7 +99,7 @@ pub fn Series.fill<T: Owned + Copy>(self, method: Method<T>, max_age: MaxAge?) -
 
   // Only the gaps are looked up, since each answer is a copy of a value that may be large.
   gaps = point.find_gaps(@points)
-  found = lookup.points_at(self, gaps.map(k => @points[k].time), method, max_age)
+  found = lookup.bridged_at(self, gaps.map(k => @points[k].time), method, max_age, max_width)
 
   var points = copy @points
   for done, k in gaps {

@@ -2,6 +2,7 @@
 part columns
 
 import ../timealign { Series }
+import ./dropouts { MaxWidth }
 import ./overtaken { Candidates }
 import ./point { Point, Reading, Sources }
 import ./rules
@@ -79,7 +80,41 @@ pub fn points_at<T: Owned + Copy>(
 
 fn keep_earlier<T: Owned + Copy>(earlier: T, _later: T, _position: Position) -> T { earlier }
 
-// The same, for times in any order.
+// Like points_at, but a time in a dropout that's wider than `max_width` gets a missing point.
+pub fn bridged_at<T: Owned + Copy>(
+  series: Series<T>,
+  times: [Int],
+  method: Method<T>,
+  max_age: MaxAge?,
+  max_width: MaxWidth?,
+) -> List<Point<T>> {
+  require times.is_sorted()
+  claim result.size == times.size
+  claim every k, time in times {
+    result[k].time == time
+      and identical(
+        result[k].reading,
+        rules.bridged_at(series.points, time, method, max_age, max_width),
+      )
+  }
+
+  limit = max_width else return points_at(series, times, method, max_age)
+  is_too_wide = dropouts.mark_too_wide(series, times, method is :previous, limit)
+
+  // The other times aren't looked up, so no value is copied or interpolated only to be dropped.
+  var kept = List<Size>()
+  for k in 0..times.size {
+    if not is_too_wide[k] { kept.push(k) }
+  }
+
+  found = points_at(series, kept.map(k => times[k]), method, max_age)
+  var points = times.map(time => Point<T> { time, reading: :missing })
+  for j, each in take found { points[kept[j]] = each }
+
+  points
+}
+
+// Like points_at, for times in any order.
 pub fn points_at_any<T: Owned + Copy>(
   series: Series<T>,
   times: [Int],

@@ -136,6 +136,42 @@ pub spec fn reading_at<T: Owned + Copy>(
   }
 }
 
+// Whether `time` is in a dropout that's wider than the limit. Looking backward knows of no
+// observation after the time.
+pub spec fn is_too_wide<T: Owned>(
+  points: [Point<T>],
+  time: Int,
+  looks_backward: Bool,
+  limit: Int,
+) -> Bool {
+  opaque
+
+  start = points.find_last_where(point => point.reading is :observed(_, _) and point.time <= time)
+  next = points.find_where(point => point.reading is :observed(_, _) and point.time >= time)
+  end = if looks_backward { none } else { next }
+  match (start, end) {
+    (some(i), some(j)) => points[j].time - points[i].time > limit
+    (some(i), none) => time - points[i].time > limit
+    (none, some(j)) => points[j].time - time > limit
+    (none, none) => true
+  }
+}
+
+// `reading_at`, under a width limit too.
+pub spec fn bridged_at<T: Owned + Copy>(
+  points: [Point<T>],
+  time: Int,
+  method: Method<T>,
+  max_age: Int?,
+  max_width: Int?,
+) -> Reading<T> {
+  if max_width is some(limit) and is_too_wide(points, time, method is :previous, limit) {
+    :missing
+  } else {
+    reading_at(points, time, method, max_age)
+  }
+}
+
 // The observations that are stamped after `start` and up to `end`, in order.
 pub spec fn inside<T: Owned + Copy>(points: [Point<T>], start: Int, end: Int) -> [Point<T>] {
   points.filter(point => start < point.time <= end and point.reading is :observed(_, _))

@@ -8,6 +8,9 @@ pub fn series_of(samples: [(Int, Int)]) -> Series<Int> {
   Series.new(samples.map(((time, value)) => observed(time, value)))
 }
 
+// A thermometer that's silent from 10 to 35.
+pub fn thermometer() -> Series<Int> { series_of([(0, 10), (10, 20), (35, 45), (40, 50)]) }
+
 pub fn carried(value: Int, source: Int) -> Reading<Int> { between(value, source, source) }
 
 pub fn between(value: Int, first: Int, last: Int) -> Reading<Int> {

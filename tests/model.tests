@@ -1,5 +1,5 @@
 // A slow and obvious version of the package, which searches every point for every answer.
-import timealign { MaxAge, Method, Point, Position, Reading, Series, Sources, join }
+import timealign { MaxAge, MaxWidth, Method, Point, Position, Reading, Series, Sources, join }
 import ./helpers { all_methods }
 
 // There are few times, so that they often coincide.
@@ -85,6 +85,27 @@ pub fn reading_at(
       :filled(value, Sources { first: min(a.first, b.first), last: max(a.last, b.last) })
     }
   }
+}
+
+fn is_too_wide(points: [Point<Int>], time: Int, limit: MaxWidth) -> Bool {
+  stamps = points.filter(each => each.reading is :observed(_, _)).map(each => each.time)
+  if stamps.has(time) { return false }
+  start = stamps.filter(stamp => stamp < time).max() else time
+  end = stamps.filter(stamp => stamp > time).min() else time
+  stamps.is_empty() or end - start > limit
+}
+
+// The reading under a width limit, for which :previous is only shown the points up to the time.
+pub fn bridged_at(
+  points: [Point<Int>],
+  time: Int,
+  method: Method<Int>,
+  max_age: MaxAge?,
+  max_width: MaxWidth?,
+) -> Reading<Int> {
+  shown = points.filter(each => method is not :previous or each.time <= time)
+  if max_width is some(limit) and is_too_wide(shown, time, limit) { return :missing }
+  reading_at(points, time, method, max_age)
 }
 
 test "join agrees with the model" (entries: List<Entry>, times: List<Tick>, limit: Limit?) {

@@ -1,0 +1,125 @@
+import timealign { Grid, MaxAge, MaxWidth, Method, Position, Reading, Series, gap, observed }
+import ./helpers { all_methods, between, carried, point, series_of, straight, thermometer }
+import ./model { Entry, Limit, Tick, bridged_at, points_of }
+
+fn resampled_at(
+  series: Series<Int>,
+  time: Int,
+  method: Method<Int>,
+  max_width: MaxWidth?,
+) -> Reading<Int> {
+  series.resample(Grid.new(time, time, step: 1), method, none, max_width).points[0].reading
+}
+
+fn values(series: Series<Int>) -> List<Int?> {
+  series.points.map(each => copy each.reading.value())
+}
+
+test "a width limit empties the middle of a dropout, which an age limit fills" {
+  grid = Grid.new(0, 40, step: 5)
+  expect values(thermometer().resample(grid, :interpolate(straight), max_age: 15))
+    == [10, 15, 20, none, 30, 35, none, 45, 50]
+  expect values(thermometer().resample(grid, :interpolate(straight), max_age: 15, max_width: 15))
+    == [10, 15, 20, none, none, none, none, 45, 50]
+}
+
+test "a dropout that's exactly as wide as the limit is bridged" {
+  grid = Grid.new(15, 30, step: 5)
+  bridged = thermometer().resample(grid, :interpolate(straight), max_age: none, max_width: 25)
+  expect bridged.points.map(each => each.reading)
+    == [25, 30, 35, 40].map(value => between(value, 10, 35))
+  expect thermometer().resample(grid, :interpolate(straight), max_age: none, max_width: 24).points
+    == [gap(15), gap(20), gap(25), gap(30)]
+}
+
+test "only the gaps in short dropouts are filled" {
+  known = thermometer().points + [gap(12), gap(33)]
+  series = Series.new(known + [gap(5)])
+  expect series.fill(:next, max_age: none, max_width: 15)
+    == Series.new(known + [point(5, carried(20, 10))])
+  expect series.fill(:nearest, max_age: none, max_width: 15)
+    == Series.new(known + [point(5, carried(10, 0))])
+}
+
+test "beyond the observations, the width runs to the time asked for" {
+  expect [5, 30, 55, 80].map(time => resampled_at(thermometer(), time, :previous, 15))
+    == [carried(10, 0), :missing, carried(50, 40), :missing]
+  expect [-16, -15].map(time => resampled_at(thermometer(), time, :next, 15))
+    == [:missing, carried(10, 0)]
+}
+
+test "gaps and fills don't end a dropout, and filling keeps a fill that's in one" {
+  known = thermometer().points + [gap(15), point(20, carried(20, 10))]
+  series = Series.new(known + [gap(10)])
+  expect series.fill(:nearest, max_age: none, max_width: each(15, 0))
+    == Series.new(known + [point(10, carried(20, 10))])
+  expect resampled_at(series, 20, :nearest, 15) == :missing
+}
+
+test "an aggregate ends a dropout at its stamp" {
+  sums = thermometer().aggregate(Grid.new(0, 48, step: 12), (degrees, _) => degrees.sum())
+  expect values(sums) == [10, 20, none, 45, 50]
+  expect sums.fill(:next, max_age: none, max_width: 24).points[2] == point(24, carried(45, 35))
+  expect sums.fill(:next, max_age: none, max_width: 23) == sums
+}
+
+test "previous doesn't reveal how long a dropout will last" {
+  so_far = series_of([(0, 10), (10, 20)])
+  for series in [so_far, thermometer()] {
+    expect [11, 25, 26].map(time => resampled_at(series, time, :previous, 15))
+      == [carried(20, 10), carried(20, 10), :missing]
+  }
+}
+
+test "previous doesn't reveal that a first observation is coming" {
+  series = Series.new([point(5, carried(1, 4)), observed(7, 2)])
+  expect resampled_at(series, 6, :previous, 15) == :missing
+  expect resampled_at(series, 6, :nearest, 15) == carried(1, 4)
+}
+
+test "with no observations, every time is too wide for any limit" {
+  fills = Series.new([point(5, carried(1, 5))])
+  for method in all_methods() {
+    expect resampled_at(fills, 5, method, Int.max_value()) == :missing
+    expect resampled_at(fills, 5, method, none) == carried(1, 5)
+    expect resampled_at(series_of([]), 5, method, 0) == :missing
+  }
+}
+
+test "a dropout may be wider than an Int can hold" {
+  high = Int.max_value()
+  expect resampled_at(series_of([(Int.min_value(), 1), (high, 2)]), 1, :next, high) == :missing
+  expect resampled_at(series_of([(0, 1), (high, 2)]), 1, :next, high) == carried(2, high)
+}
+
+fn refuse(_before: Int, _after: Int, _position: Position) -> Int {
+  panic("it's too wide to bridge")
+}
+
+test "nothing is interpolated in a dropout that's too wide" {
+  expect resampled_at(thermometer(), 20, :interpolate(refuse), 15) == :missing
+}
+
+test "a width limit agrees with the model" (
+  entries: List<Entry>,
+  first: Tick,
+  step: Limit,
+  age: Limit?,
+  width: Limit?,
+) {
+  points = points_of(entries)
+  series = Series.new(points)
+  max_age: MaxAge? = age
+  max_width: MaxWidth? = width
+  grid = Grid.new(first - 2, 14, step + 1)
+  for method in all_methods() {
+    expect series.resample(grid, method, max_age, max_width).points
+      == grid.times().map(time => point(time, bridged_at(points, time, method, max_age, max_width)))
+
+    expect series.fill(method, max_age, max_width).points == series.points.map(each => {
+      if each.reading is not :missing { return each }
+      reading = bridged_at(points, each.time, method, max_age, max_width)
+      point(each.time, if reading is :observed(value, at) { carried(value, at) } else { reading })
+    })
+  }
+}
