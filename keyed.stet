@@ -104,6 +104,39 @@ pub fn join_keyed<Item: Owned + Copy, K: Key + Owned + Copy, T: Owned + Copy>(
       )
   }
 
+  join_bridged(items, key_of, time_of, series, method, max_age, no_limit)
+}
+
+// The `max_width` of a keyed call that doesn't give one.
+pub fn no_limit<K: Key + Owned + Copy>(_key: K) -> MaxWidth? { none }
+
+// Like join_keyed, with a width limit for each key too.
+fn join_bridged<Item: Owned + Copy, K: Key + Owned + Copy, T: Owned + Copy>(
+  items: [Item],
+  key_of: fn(Item) -> K,
+  time_of: fn(Item) -> Int,
+  series: KeyedSeries<K, T>,
+  method: Method<T>,
+  max_age: fn(K) -> MaxAge?,
+  max_width: fn(K) -> MaxWidth?,
+) -> List<Joined<Item, T>> {
+  claim result.size == items.size
+  claim every k, item in items {
+    key = key_of(item)
+    identical(result[k].item, item)
+      and identical(
+        result[k].reading,
+        keyed_rules.bridged_at(
+          series.stream,
+          key,
+          time_of(item),
+          method,
+          max_age(key),
+          max_width(key),
+        ),
+      )
+  }
+
   var joined = items.map(item => Joined<Item, T> { item, reading: :missing })
   groups = positions_by_key(items, key_of)
   for key, places in groups {
@@ -117,14 +150,22 @@ pub fn join_keyed<Item: Owned + Copy, K: Key + Owned + Copy, T: Owned + Copy>(
         } else {
           identical(
             joined[k].reading,
-            keyed_rules.reading_at(series.stream, own_key, time_of(item), method, max_age(own_key)),
+            keyed_rules.bridged_at(
+              series.stream,
+              own_key,
+              time_of(item),
+              method,
+              max_age(own_key),
+              max_width(own_key),
+            ),
           )
         }
     }
 
     own = series.by_key.get(key) else continue
     prove every k in places { k < items.size }
-    found = lookup.points_at_any(own, places.map(k => time_of(items[k])), method, max_age(key))
+    times = places.map(k => time_of(items[k]))
+    found = lookup.points_at_any(own, times, method, max_age(key), max_width(key))
     spec before = joined
     spec answers = found
     for j, each in take found {
@@ -161,12 +202,25 @@ fn positions_by_key<Item: Owned, K: Key + Owned + Copy>(
 }
 
 // Gives each missing point a value from its own key, if there's one within that key's `max_age`,
-// and leaves the others alone.
-pub fn KeyedSeries.fill(self, method: Method<T>, max_age: fn(K) -> MaxAge?) -> KeyedSeries<K, T> {
+// and leaves the others alone. A gap stays missing if its key's dropout is wider than that key's
+// `max_width`.
+pub fn KeyedSeries.fill(
+  self,
+  method: Method<T>,
+  max_age: fn(K) -> MaxAge?,
+  max_width: fn(K) -> MaxWidth? = no_limit,
+) -> KeyedSeries<K, T> {
   claim result.stream.size == @stream.size
   claim every k, each in @stream {
     if each.point.reading is :missing {
-      found = keyed_rules.reading_at(@stream, each.key, each.point.time, method, max_age(each.key))
+      found = keyed_rules.bridged_at(
+        @stream,
+        each.key,
+        each.point.time,
+        method,
+        max_age(each.key),
+        max_width(each.key),
+      )
       result.stream[k].key == each.key
         and result.stream[k].point.time == each.point.time
         and identical(result.stream[k].point.reading, rules.marked_filled(found))
@@ -176,7 +230,15 @@ pub fn KeyedSeries.fill(self, method: Method<T>, max_age: fn(K) -> MaxAge?) -> K
   }
 
   gaps = point.find_gaps(@stream.map(each => each.point))
-  found = join_keyed(gaps, k => @stream[k].key, k => @stream[k].point.time, self, method, max_age)
+  found = join_bridged(
+    gaps,
+    k => @stream[k].key,
+    k => @stream[k].point.time,
+    self,
+    method,
+    max_age,
+    max_width,
+  )
 
   var stream = copy @stream
   for done, k in gaps {
@@ -199,12 +261,14 @@ pub fn KeyedSeries.fill(self, method: Method<T>, max_age: fn(K) -> MaxAge?) -> K
 }
 
 // A point for each key at each of the grid's times, in order of time and then of the keys. By
-// :previous, a key has none before its own first point, so that nobody learns of it early.
+// :previous, a key has none before its own first point, so that nobody learns of it early. Each
+// key has its own dropouts, and its own `max_width` for them.
 pub fn KeyedSeries.resample(
   self,
   grid: Grid,
   method: Method<T>,
   max_age: fn(K) -> MaxAge?,
+  max_width: fn(K) -> MaxWidth? = no_limit,
 ) -> KeyedSeries<K, T> {
   claim keyed_rules.occupies(
     result.stream,
@@ -213,7 +277,14 @@ pub fn KeyedSeries.resample(
   claim every each in result.stream {
     identical(
       each.point.reading,
-      keyed_rules.reading_at(@stream, each.key, each.point.time, method, max_age(each.key)),
+      keyed_rules.bridged_at(
+        @stream,
+        each.key,
+        each.point.time,
+        method,
+        max_age(each.key),
+        max_width(each.key),
+      ),
     )
   }
 
@@ -229,7 +300,14 @@ pub fn KeyedSeries.resample(
       every each in part.points {
         identical(
           each.reading,
-          keyed_rules.reading_at(@stream, keys[i], each.time, method, max_age(keys[i])),
+          keyed_rules.bridged_at(
+            @stream,
+            keys[i],
+            each.time,
+            method,
+            max_age(keys[i]),
+            max_width(keys[i]),
+          ),
         )
       }
     }
@@ -239,7 +317,7 @@ pub fn KeyedSeries.resample(
 
     // The keys are in order of their first points, so those that are left have no times either.
     if due.size == 0 { break }
-    parts.push(own.resample(due, method, max_age(key)))
+    parts.push(own.resample(due, method, max_age(key), max_width(key)))
   }
 
   proof interleaving.rows_occupy_slots(parts, @stream, grid, method is :previous, grid.size)

@@ -43,6 +43,18 @@ pub spec fn reading_at<K: Key + Owned + Copy, T: Owned + Copy>(
   rules.reading_at(points_of(stream, key), time, method, max_age)
 }
 
+// The same, under a width limit too.
+pub spec fn bridged_at<K: Key + Owned + Copy, T: Owned + Copy>(
+  stream: [KeyedPoint<K, T>],
+  key: K,
+  time: Int,
+  method: Method<T>,
+  max_age: Int?,
+  max_width: Int?,
+) -> Reading<T> {
+  rules.bridged_at(points_of(stream, key), time, method, max_age, max_width)
+}
+
 // Whether a key of the stream gets a point at a grid's `time`.
 pub spec fn is_due<K: Key + Owned + Copy, T: Owned + Copy>(
   stream: [KeyedPoint<K, T>],

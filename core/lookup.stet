@@ -114,25 +114,29 @@ pub fn bridged_at<T: Owned + Copy>(
   points
 }
 
-// Like points_at, for times in any order.
+// The same, for times in any order.
 pub fn points_at_any<T: Owned + Copy>(
   series: Series<T>,
   times: [Int],
   method: Method<T>,
   max_age: MaxAge?,
+  max_width: MaxWidth?,
 ) -> List<Point<T>> {
   claim result.size == times.size
   claim every k in 0..times.size {
-    identical(result[k].reading, rules.reading_at(series.points, times[k], method, max_age))
+    identical(
+      result[k].reading,
+      rules.bridged_at(series.points, times[k], method, max_age, max_width),
+    )
   }
 
-  if times.is_sorted() { return points_at(series, times, method, max_age) }
+  if times.is_sorted() { return bridged_at(series, times, method, max_age, max_width) }
 
   var order = List.filled_by(times.size, k => (times[k], k))
   sorting.sort_by_time(edit order, ((time, _)) => time)
   prove every entry in order { 0 <= entry.1 < times.size and entry.0 == times[entry.1] }
 
-  found = points_at(series, order.map(((time, _)) => time), method, max_age)
+  found = bridged_at(series, order.map(((time, _)) => time), method, max_age, max_width)
 
   var rank = List.filled(times.size, 0)
   for place, (_, k) in order {

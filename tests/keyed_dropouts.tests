@@ -1,0 +1,73 @@
+import timealign { Grid, KeyedSeries, MaxWidth, Point, Series, keyed }
+import ./helpers { Symbols, all_methods, carried, entry, quote, thermometer }
+import ./keyed_model { Limits, Log, alone, keyed_points, keys_by, keys_of, limit_of }
+import ./model { Limit, Tick, bridged_at }
+
+fn sensors() -> Symbols {
+  x = thermometer().points.map(each => keyed<Text, Int>("X", each))
+  y = thermometer().points.map(each => keyed<Text, Int>("Y", each))
+  Symbols.new(x + y + [quote("Z", 20, 7)])
+}
+
+fn width_of(key: Text) -> MaxWidth? {
+  match key {
+    "X" => 15
+    "Z" => 0
+    else => none
+  }
+}
+
+test "each key is resampled under its own width limit, or under one for all" {
+  grid = Grid.new(20, 20, step: 1)
+  expect sensors().resample(grid, :nearest, _ => none, max_width: width_of).stream
+    == [entry("X", 20, :missing), entry("Y", 20, carried(20, 10)), quote("Z", 20, 7)]
+  expect sensors().resample(grid, :nearest, _ => none, max_width: _ => 15).stream
+    == [entry("X", 20, :missing), entry("Y", 20, :missing), quote("Z", 20, 7)]
+}
+
+test "each key is filled under its own width limit, and another key doesn't end its dropout" {
+  known = sensors().stream + [entry("X", 20, :missing)]
+  series = Symbols.new(known + [entry("Y", 20, :missing)])
+  expect series.fill(:nearest, _ => none, max_width: width_of)
+    == Symbols.new(known + [entry("Y", 20, carried(20, 10))])
+}
+
+test "a key that has no answer to give needs no width limit" {
+  widths = Map<Text, MaxWidth>.of_pairs([("X", 15), ("Y", 15)])
+  early = sensors().resample(Grid.new(0, 10, step: 5), :previous, _ => none, key => widths[key])
+  expect early.keys() == ["X", "Y"]
+
+  series = Symbols.new(sensors().stream + [entry("X", 20, :missing)])
+  expect series.fill(:next, _ => none, key => widths[key]) == series
+}
+
+test "under width limits, each key gets what it would alone" (
+  log: Log,
+  ages: Limits,
+  widths: Limits,
+  first: Tick,
+  step: Limit,
+) {
+  points = keyed_points(log)
+  series = KeyedSeries.new(points)
+  grid = Grid.new(first, 14, step + 1)
+  for method in all_methods() {
+    expected = grid.times().flat_map(time => {
+      keys = if method is :previous { keys_by(points, time) } else { keys_of(points) }
+      keys.map(key => {
+        own = alone(points, key)
+        reading = bridged_at(own, time, method, limit_of(ages, key), limit_of(widths, key))
+        keyed(key, Point { time, reading })
+      })
+    })
+
+    expect series.resample(grid, method, key => limit_of(ages, key), key => limit_of(widths, key))
+      == KeyedSeries.new(expected)
+
+    filled = series.fill(method, key => limit_of(ages, key), key => limit_of(widths, key))
+    for key in series.keys() {
+      expect filled.series(key)
+        == Series.new(alone(points, key)).fill(method, limit_of(ages, key), limit_of(widths, key))
+    }
+  }
+}
