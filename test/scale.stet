@@ -116,6 +116,34 @@ fn overtaken_fills(size: Size) {
   }
 }
 
+// One long dropout that's full of gaps or of fills, and then many short ones.
+fn dropouts(size: Size) {
+  width = size - 1
+  grid = Grid.new(0, width, step: 1)
+  gaps = sparse(size)
+  carried = gaps.fill(:previous, max_age: none)
+  patchy = series_by(size, k => if k % 2 == 0 or k == width { observed(k, 1.0) } else { gap(k) })
+  for (name, method) in methods() {
+    measure("fill a long dropout, {name}", size, size, () => {
+      values_in(gaps.fill(method, max_age: none, max_width: width))
+    })
+
+    // Looking backward, the dropout only becomes too wide halfway through.
+    left = if method is :previous { size / 2 + 2 } else { 2 }
+    measure("fill too long a dropout, {name}", size, left, () => {
+      values_in(gaps.fill(method, max_age: none, max_width: size / 2))
+    })
+
+    measure("resample too long a dropout, {name}", size, left, () => {
+      values_in(carried.resample(grid, method, max_age: none, max_width: size / 2))
+    })
+
+    measure("resample short dropouts, {name}", size, size, () => {
+      values_in(patchy.resample(grid, method, max_age: none, max_width: 2))
+    })
+  }
+}
+
 // `expected` is how many observations the grid covers.
 fn measure_aggregate(shape: Str, size: Int, series: Series<F64>, grid: Grid, expected: Int) {
   measure("aggregate, {shape}", size, expected, () => {
@@ -181,6 +209,7 @@ fn main() {
     distinct_times(size)
     equal_times(size)
     overtaken_fills(size)
+    dropouts(size)
     intervals(size)
     unsorted(size)
     keyed_jobs.run(size)

@@ -84,6 +84,14 @@ fn mixed_keys(size: Size, key_count: Size) {
       values_in(log.resample(grid, method, _ => none))
     })
 
+    measure("fill dropouts, {key_count} keys, {name}", size, count, () => {
+      values_in(log.fill(method, _ => none, max_width: _ => rounds))
+    })
+
+    measure("resample dropouts, {key_count} keys, {name}", size, min(rounds, 2) * key_count, () => {
+      values_in(log.resample(grid, method, _ => none, max_width: _ => 0))
+    })
+
     measure("table, {key_count} keys, {name}", size, count, () => {
       cells(log, grid, log.keys().map(key => Column { key, method, max_age: none }))
     })
