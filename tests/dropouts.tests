@@ -1,3 +1,5 @@
+import sim
+import tasks
 import timealign { Grid, MaxAge, MaxWidth, Method, Position, Reading, Series, gap, observed }
 import ./helpers { all_methods, between, carried, point, series_of, straight, thermometer }
 import ./model { Entry, Limit, Tick, bridged_at, points_of }
@@ -90,6 +92,18 @@ test "a dropout may be wider than an Int can hold" {
   high = Int.max_value()
   expect resampled_at(series_of([(Int.min_value(), 1), (high, 2)]), 1, :next, high) == :missing
   expect resampled_at(series_of([(0, 1), (high, 2)]), 1, :next, high) == carried(2, high)
+}
+
+fn size_when_filled(max_age: Int, max_width: Int) -> Int {
+  tasks.isolated(() => thermometer().fill(:next, max_age, max_width).points.size)
+}
+
+test "a negative width limit is refused as a negative age limit is" {
+  sim.allow_panics(2)
+  expect MaxWidth.of(-1) is none and MaxWidth.of(0) == 0
+  expect size_when_filled(0, 0) == 4
+  expect size_when_filled(-1, 0) fails tasks.StopReport { .. }
+  expect size_when_filled(0, -1) fails tasks.StopReport { .. }
 }
 
 fn refuse(_before: Int, _after: Int, _position: Position) -> Int {

@@ -7,8 +7,8 @@ import ./model { Limit, Tick }
 type Choice = Int where 0 <= it < 4
 
 type Step =
-  | fill(Choice, Limits)
-  | resample(Choice, Limits, Tick, Limit)
+  | fill(Choice, Limits, Limits)
+  | resample(Choice, Limits, Limits, Tick, Limit)
   | join(Choice, Limits, List<(Sensor, Tick)>)
   | total(Tick, Limit)
 
@@ -22,11 +22,19 @@ fn run(
   var series = KeyedSeries.new(copy points)
   for step in steps {
     series = match step {
-      :fill(choice, limits) =>
-        series.fill(methods[choice % methods.size], key => limit_of(limits, key))
-      :resample(choice, limits, first, spacing) => {
+      :fill(choice, limits, widths) => series.fill(
+        methods[choice % methods.size],
+        key => limit_of(limits, key),
+        key => limit_of(widths, key),
+      )
+      :resample(choice, limits, widths, first, spacing) => {
         grid = Grid.new(first, 14, spacing + 1)
-        series.resample(grid, methods[choice % methods.size], key => limit_of(limits, key))
+        series.resample(
+          grid,
+          methods[choice % methods.size],
+          key => limit_of(limits, key),
+          key => limit_of(widths, key),
+        )
       }
       :join(choice, limits, items) => {
         method = methods[choice % methods.size]

@@ -1,7 +1,7 @@
 // A call's memory has to be in proportion to its input and output, even if values differ in size.
 import tasks
 import timealign {
-  Column, Grid, KeyedSeries, Method, Point, Position, Reading, Series, join, join_keyed, keyed,
+  Column, Grid, KeyedSeries, Method, Point, Position, Reading, Series, gap, join, join_keyed, keyed,
   observed,
 }
 import ./model { Entry, Limit, Tick, points_of }
@@ -21,6 +21,18 @@ test "fill doesn't copy a value for points that have their own" {
   large = "x".repeat(256 << 10)
   series = Series.new(List.filled_by(1000, _ => observed<Text>(0, small)) + [observed(0, large)])
   expect within_memory(16 << 20, () => series.fill(:previous, max_age: none).points.size) == 1001
+}
+
+test "a value isn't copied for the times that a width limit leaves empty" {
+  large = "x".repeat(256 << 10)
+  series = Series.new([observed(0, large)] + List.filled_by(1000, k => gap<Text>(k + 1)))
+  grid = Grid.new(0, 1000, step: 1)
+  expect within_memory(16 << 20, () => series.fill(:nearest, none, max_width: 0).points.size)
+    == 1001
+  expect within_memory(
+    16 << 20,
+    () => series.resample(grid, :nearest, none, max_width: 0).points.size,
+  ) == 1001
 }
 
 type Call = join | resample | fill | aggregate

@@ -6,7 +6,12 @@ import ./model { Limit, Tick }
 
 type Sample = value(Tick) | empty(Tick)
 type Choice = Int where 0 <= it < 4
-type Step = fill(Choice, Limit) | resample(Choice, Limit, Tick, Limit) | keep_last(Tick, Limit)
+
+type Step =
+  | fill(Choice, Limit, Limit?)
+  | resample(Choice, Limit, Limit?, Tick, Limit)
+  | keep_last(Tick, Limit)
+
 type Steps = List<Step> where it.size <= 5
 
 // Each value is the time when it was observed, so it shows its true age whatever its marks say. An
@@ -22,9 +27,14 @@ fn run(points: [Point<Int>], steps: [Step], methods: [Method<Int>]) -> Series<In
   var series = Series<Int>.new(copy points)
   for step in steps {
     series = match step {
-      :fill(choice, limit) => series.fill(methods[choice % methods.size], limit)
-      :resample(choice, limit, first, spacing) => {
-        series.resample(Grid.new(first, 20, spacing + 1), methods[choice % methods.size], limit)
+      :fill(choice, limit, width) => series.fill(methods[choice % methods.size], limit, width)
+      :resample(choice, limit, width, first, spacing) => {
+        series.resample(
+          Grid.new(first, 20, spacing + 1),
+          methods[choice % methods.size],
+          limit,
+          width,
+        )
       }
       :keep_last(first, spacing) => {
         series.aggregate(Grid.new(first, 20, spacing + 1), (values, _) => values[values.size - 1])
