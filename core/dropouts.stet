@@ -22,6 +22,15 @@ pub fn mark_too_wide<T: Owned>(
   stamps = observation_stamps(series)
   var marks = List.filled(times.size, false), passed = 0
   for k, time in times {
+    // The times that are done have their marks, and no stamp that was passed is after the next.
+    invariant every j in 0..k {
+      marks[j] == rules.is_too_wide(series.points, times[j], looks_backward, max_width)
+    }
+
+    invariant if k < times.size {
+      every i in 0..passed { stamps[i] <= times[k] }
+    }
+
     while passed < stamps.size and stamps[passed] <= time { passed += 1 }
 
     // Looking backward mustn't reveal when the dropout will end, or whether it will.
@@ -34,6 +43,18 @@ pub fn mark_too_wide<T: Owned>(
 
 // The times of the observations and aggregates, in order.
 fn observation_stamps<T: Owned>(series: Series<T>) -> List<Int> {
+  claim every j in 0..result.size {
+    every i in 0..j { result[i] <= result[j] }
+  }
+
+  claim every point in series.points {
+    if point.reading is :observed(_, _) { result.has(point.time) }
+  }
+
+  claim every stamp in result {
+    any point in series.points { point.reading is :observed(_, _) and point.time == stamp }
+  }
+
   var stamps = List<Int>()
   for point in series.points {
     if point.reading is :observed(_, _) { stamps.push(point.time) }

@@ -101,17 +101,40 @@ pub fn bridged_at<T: Owned + Copy>(
   limit = max_width else return points_at(series, times, method, max_age)
   is_too_wide = dropouts.mark_too_wide(series, times, method is :previous, limit)
 
-  // The other times aren't looked up, so no value is copied or interpolated only to be dropped.
-  var kept = List<Size>()
-  for k in 0..times.size {
-    if not is_too_wide[k] { kept.push(k) }
-  }
-
+  // Those times aren't looked up, so no value is copied or interpolated only to be dropped.
+  kept = find_unmarked(is_too_wide)
   found = points_at(series, kept.map(k => times[k]), method, max_age)
   var points = times.map(time => Point<T> { time, reading: :missing })
-  for j, each in take found { points[kept[j]] = each }
+  spec answers = found
+  for j, each in take found {
+    // The times that are done have their answers, and those that are too wide stay missing.
+    invariant points.size == times.size
+    invariant every i in 0..j { identical(points[kept[i]], answers[i]) }
+    invariant every k, time in times {
+      if is_too_wide[k] { points[k].time == time and points[k].reading is :missing }
+    }
+
+    points[kept[j]] = each
+  }
 
   points
+}
+
+// The positions that aren't marked, in order.
+fn find_unmarked(marks: [Bool]) -> List<Size> {
+  claim result.size <= marks.size
+  claim every k in result { k < marks.size and not marks[k] }
+  claim every k, is_marked in marks { is_marked or result.has(k) }
+  claim every j in 0..result.size {
+    every i in 0..j { result[i] < result[j] }
+  }
+
+  var positions = List<Size>()
+  for k, is_marked in marks {
+    if not is_marked { positions.push(k) }
+  }
+
+  positions
 }
 
 // The same, for times in any order.
