@@ -14,7 +14,7 @@ import ./core/overtaken
 import ./core/rules
 import ./core/sorting { sort_by_time }
 import ./timealign {
-  Column, Grid, KeyedPoint, KeyedSeries, MaxAge, Method, Point, Series, join, join_keyed,
+  Column, Grid, KeyedPoint, KeyedSeries, MaxAge, MaxWidth, Method, Point, Series, join, join_keyed,
 }
 
 pub fn cost_of_new(take points: List<Point<Int>>) {
@@ -32,22 +32,33 @@ pub fn cost_of_join(times: [Int], series: Series<Int>, method: Method<Int>, max_
   _ = join(times, time => time, series, method, max_age)
 }
 
-pub fn cost_of_resample(series: Series<Int>, grid: Grid, method: Method<Int>, max_age: MaxAge?) {
+pub fn cost_of_resample(
+  series: Series<Int>,
+  grid: Grid,
+  method: Method<Int>,
+  max_age: MaxAge?,
+  max_width: MaxWidth?,
+) {
   claim sort_by_time never called
   claim lookup.can_precede.calls.size <= series.points.size + grid.size
   claim lookup.can_follow.calls.size <= series.points.size + grid.size
   claim if succeeds { overtaken.mark_overtaken.calls.size <= 1 }
 
-  _ = series.resample(grid, method, max_age)
+  _ = series.resample(grid, method, max_age, max_width)
 }
 
-pub fn cost_of_fill(series: Series<Int>, method: Method<Int>, max_age: MaxAge?) {
+pub fn cost_of_fill(
+  series: Series<Int>,
+  method: Method<Int>,
+  max_age: MaxAge?,
+  max_width: MaxWidth?,
+) {
   claim sort_by_time never called
   claim lookup.can_precede.calls.size <= series.points.size + series.points.size
   claim lookup.can_follow.calls.size <= series.points.size + series.points.size
   claim if succeeds { overtaken.mark_overtaken.calls.size <= 1 }
 
-  _ = series.fill(method, max_age)
+  _ = series.fill(method, max_age, max_width)
 }
 
 pub fn cost_of_aggregate(series: Series<Int>, grid: Grid) {
@@ -81,12 +92,13 @@ pub fn cost_of_other_keyed_calls(
   grid: Grid,
   method: Method<Int>,
   max_age: MaxAge?,
+  max_width: MaxWidth?,
   columns: [Column<Int, Int>],
 ) {
   claim sort_by_time never called
 
-  _ = series.fill(method, _ => max_age)
-  _ = series.resample(grid, method, _ => max_age)
+  _ = series.fill(method, _ => max_age, _ => max_width)
+  _ = series.resample(grid, method, _ => max_age, _ => max_width)
   _ = series.aggregate(grid, (_, values, _) => values.size)
   _ = series.table(grid, columns)
 }

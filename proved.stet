@@ -11,8 +11,8 @@ part proofs/ties
 import ./core/keyed_rules
 import ./core/rules
 import ./timealign {
-  Column, Grid, Joined, KeyedPoint, KeyedSeries, MaxAge, Method, Point, Position, Reading, Series,
-  join, join_keyed,
+  Column, Grid, Joined, KeyedPoint, KeyedSeries, MaxAge, MaxWidth, Method, Point, Position, Reading,
+  Series, join, join_keyed,
 }
 
 // The points up to and including `now`, in the order given.
@@ -46,6 +46,7 @@ pub proof fn previous_ignores_the_future(
   shared: Size,
   now: Int,
   max_age: MaxAge?,
+  max_width: MaxWidth?,
   times: [Int],
   grid: Grid,
 ) {
@@ -59,16 +60,16 @@ pub proof fn previous_ignores_the_future(
     }
   }
 
-  claim if a.resample(grid, :previous, max_age) returns left {
-    if b.resample(grid, :previous, max_age) returns right {
+  claim if a.resample(grid, :previous, max_age, max_width) returns left {
+    if b.resample(grid, :previous, max_age, max_width) returns right {
       every k, each in left.points {
         if each.time <= now { each == right.points[k] }
       }
     }
   }
 
-  claim if a.fill(:previous, max_age) returns left {
-    if b.fill(:previous, max_age) returns right {
+  claim if a.fill(:previous, max_age, max_width) returns left {
+    if b.fill(:previous, max_age, max_width) returns right {
       every k in 0..shared {
         if a.points[k].time <= now { left.points[k] == right.points[k] }
       }
@@ -76,6 +77,7 @@ pub proof fn previous_ignores_the_future(
   }
 
   lookups_agree(a, b, shared, now, max_age)
+  widths_agree(a, b, shared, now)
 }
 
 // Stands for any summary, since it keeps all that it's given.
@@ -123,6 +125,7 @@ pub proof fn answers_are_independent(
   series: Series<Int>,
   method: Method<Int>,
   max_age: MaxAge?,
+  max_width: MaxWidth?,
   times: [Int],
   other_times: [Int],
   grid: Grid,
@@ -137,8 +140,8 @@ pub proof fn answers_are_independent(
     }
   }
 
-  claim if series.resample(grid, method, max_age) returns short {
-    if series.resample(longer, method, max_age) returns long {
+  claim if series.resample(grid, method, max_age, max_width) returns short {
+    if series.resample(longer, method, max_age, max_width) returns long {
       every k, each in short.points { each == long.points[k] }
     }
   }
@@ -152,8 +155,8 @@ pub proof fn answers_are_independent(
 
 // One call that makes a series from a series. A join's rows become points, at its items' times.
 pub type Step =
-  | fill(Method<Int>, MaxAge?)
-  | resample(Grid, Method<Int>, MaxAge?)
+  | fill(Method<Int>, MaxAge?, MaxWidth?)
+  | resample(Grid, Method<Int>, MaxAge?, MaxWidth?)
   | join(List<Int>, Method<Int>, MaxAge?)
   | aggregate(Grid, Summary)
 
@@ -162,8 +165,8 @@ pub data Summary { of: fn([Int], [Int]) -> Int }
 
 fn apply(series: Series<Int>, step: Step) -> Series<Int> {
   match step {
-    :fill(method, max_age) => series.fill(method, max_age)
-    :resample(grid, method, max_age) => series.resample(grid, method, max_age)
+    :fill(method, max_age, max_width) => series.fill(method, max_age, max_width)
+    :resample(grid, method, max_age, max_width) => series.resample(grid, method, max_age, max_width)
     :join(times, method, max_age) => Series.new(joined(times, series, method, max_age))
     :aggregate(grid, summary) => summaries(series, grid, summary)
   }
@@ -185,7 +188,7 @@ fn summaries(series: Series<Int>, grid: Grid, summary: Summary) -> Series<Int> {
 
 spec fn looks_backward(step: Step) -> Bool {
   match step {
-    :fill(method, _) | :resample(_, method, _) | :join(_, method, _) => method is :previous
+    :fill(method, _, _) | :resample(_, method, _, _) | :join(_, method, _) => method is :previous
     :aggregate(_, _) => true
   }
 }
@@ -256,6 +259,7 @@ pub proof fn results_are_honest(
   series: Series<Int>,
   method: Method<Int>,
   max_age: MaxAge?,
+  max_width: MaxWidth?,
   times: [Int],
   grid: Grid,
 ) {
@@ -263,13 +267,13 @@ pub proof fn results_are_honest(
     is_honest(row.reading, row.item, series.points, method, max_age)
   }
 
-  claim if series.resample(grid, method, max_age) returns regular {
+  claim if series.resample(grid, method, max_age, max_width) returns regular {
     every each in regular.points {
       is_honest(each.reading, each.time, series.points, method, max_age)
     }
   }
 
-  claim if series.fill(method, max_age) returns filled {
+  claim if series.fill(method, max_age, max_width) returns filled {
     every k, each in filled.points {
       each == series.points[k] or is_honest(each.reading, each.time, series.points, method, max_age)
     }
@@ -438,6 +442,7 @@ pub proof fn fills_never_change_an_observed_time(
   time: Int,
   method: Method<Int>,
   max_age: MaxAge?,
+  max_width: MaxWidth?,
   times: [Int],
   grid: Grid,
 ) {
@@ -452,16 +457,16 @@ pub proof fn fills_never_change_an_observed_time(
     }
   }
 
-  claim if a.resample(grid, method, max_age) returns left {
-    if b.resample(grid, method, max_age) returns right {
+  claim if a.resample(grid, method, max_age, max_width) returns left {
+    if b.resample(grid, method, max_age, max_width) returns right {
       every k, each in left.points {
         if each.time == time { each == right.points[k] }
       }
     }
   }
 
-  claim if a.fill(method, max_age) returns left {
-    if b.fill(method, max_age) returns right {
+  claim if a.fill(method, max_age, max_width) returns left {
+    if b.fill(method, max_age, max_width) returns right {
       every i, each in a.points {
         every j, other in b.points {
           if each.time == time and each.reading is :missing and other == each {
@@ -489,7 +494,7 @@ spec fn is_from(reading: Reading<Int>, points: [Point<Int>]) -> Bool {
 
 spec fn only_moves_values(step: Step) -> Bool {
   match step {
-    :fill(method, _) | :resample(_, method, _) | :join(_, method, _) =>
+    :fill(method, _, _) | :resample(_, method, _, _) | :join(_, method, _) =>
       method is not :interpolate(_)
     :aggregate(_, _) => false
   }
@@ -551,7 +556,7 @@ fn newest_times(series: Series<Int>, grid: Grid) -> Series<Int> {
 
 spec fn blends_between(step: Step) -> Bool {
   match step {
-    :fill(method, _) | :resample(_, method, _) | :join(_, method, _) => stays_between(method)
+    :fill(method, _, _) | :resample(_, method, _, _) | :join(_, method, _) => stays_between(method)
     :aggregate(_, _) => true
   }
 }
@@ -605,15 +610,21 @@ fn hold(before: Int, _after: Int, _position: Position) -> Int { before }
 // `proved require`, since those would make each user's release prove all of its claims again for
 // their own types. That's slow, and with a `proved require` in the lookups it fails for a value
 // that holds a Map, which test/importer.sh would catch.
-pub fn make_every_call(take points: List<Point<Int>>, times: [Int], grid: Grid, max_age: MaxAge?) {
+pub fn make_every_call(
+  take points: List<Point<Int>>,
+  times: [Int],
+  grid: Grid,
+  max_age: MaxAge?,
+  max_width: MaxWidth?,
+) {
   claim never panics
 
   series = Series.new(points)
   methods: [Method<Int>; 4] = [:previous, :next, :nearest, :interpolate(hold)]
   for method in methods {
     _ = join(times, time => time, series, method, max_age)
-    _ = series.resample(grid, method, max_age)
-    _ = series.fill(method, max_age)
+    _ = series.resample(grid, method, max_age, max_width)
+    _ = series.fill(method, max_age, max_width)
   }
 
   _ = series.aggregate(grid, (values, _) => values[0])
@@ -625,6 +636,7 @@ pub fn make_every_keyed_call(
   items: [(Int, Int)],
   grid: Grid,
   limits: Map<Int, MaxAge>,
+  widths: Map<Int, MaxWidth>,
 ) {
   claim never panics
 
@@ -632,8 +644,8 @@ pub fn make_every_keyed_call(
   methods: [Method<Int>; 4] = [:previous, :next, :nearest, :interpolate(hold)]
   for method in methods {
     _ = join_keyed(items, item => item.0, item => item.1, series, method, key => limits.get(key))
-    _ = series.resample(grid, method, key => limits.get(key))
-    _ = series.fill(method, key => limits.get(key))
+    _ = series.resample(grid, method, key => limits.get(key), key => widths.get(key))
+    _ = series.fill(method, key => limits.get(key), key => widths.get(key))
     _ = series.table(grid, items.map(((key, other)) => Column {
       key,
       method,

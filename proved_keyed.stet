@@ -15,16 +15,18 @@ fn resampled(
   grid: Grid,
   method: Method<Int>,
   limits: Map<Int, MaxAge>,
+  widths: Map<Int, MaxWidth>,
 ) -> KeyedSeries<Int, Int> {
-  series.resample(grid, method, key => limits.get(key))
+  series.resample(grid, method, key => limits.get(key), key => widths.get(key))
 }
 
 fn filled_in(
   series: KeyedSeries<Int, Int>,
   method: Method<Int>,
   limits: Map<Int, MaxAge>,
+  widths: Map<Int, MaxWidth>,
 ) -> KeyedSeries<Int, Int> {
-  series.fill(method, key => limits.get(key))
+  series.fill(method, key => limits.get(key), key => widths.get(key))
 }
 
 // Any function that depends only on its arguments.
@@ -39,7 +41,7 @@ fn summarized(
 }
 
 // Whatever the other keys hold, each reading for `key` at `time` is what a plain join gives from a
-// series that has only that key's points.
+// series that has only that key's points. Under a width limit, it's what resampling that gives.
 pub proof fn keys_are_independent(
   series: KeyedSeries<Int, Int>,
   alone: Series<Int>,
@@ -47,11 +49,14 @@ pub proof fn keys_are_independent(
   time: Int,
   method: Method<Int>,
   limits: Map<Int, MaxAge>,
+  widths: Map<Int, MaxWidth>,
   items: [(Int, Int)],
   grid: Grid,
+  instant: Grid,
   columns: [Column<Int, Int>],
 ) {
   require alone.points == series.stream.filter(each => each.key == key).map(each => each.point)
+  require instant.first == time, instant.size == 1
 
   claim if joined([time], alone, method, limits.get(key)) returns expected {
     if joined_by_key(items, series, method, limits) returns rows {
@@ -62,18 +67,41 @@ pub proof fn keys_are_independent(
   }
 
   claim if joined([time], alone, method, limits.get(key)) returns expected {
-    if resampled(series, grid, method, limits) returns regular {
+    if resampled(series, grid, method, limits, widths) returns regular {
       every each in regular.stream {
-        if each.key == key and each.point.time == time { each.point == expected[0] }
+        if each.key == key and each.point.time == time and not widths.has(key) {
+          each.point == expected[0]
+        }
       }
     }
   }
 
   claim if joined([time], alone, method, limits.get(key)) returns expected {
-    if filled_in(series, method, limits) returns filled {
+    if filled_in(series, method, limits, widths) returns filled {
+      every k, each in series.stream {
+        if each.key == key
+            and each.point.time == time
+            and each.point.reading is :missing
+            and not widths.has(key) {
+          filled.stream[k].point.reading == rules.marked_filled(expected[0].reading)
+        }
+      }
+    }
+  }
+
+  claim if alone.resample(instant, method, limits.get(key), widths.get(key)) returns expected {
+    if resampled(series, grid, method, limits, widths) returns regular {
+      every each in regular.stream {
+        if each.key == key and each.point.time == time { each.point == expected.points[0] }
+      }
+    }
+  }
+
+  claim if alone.resample(instant, method, limits.get(key), widths.get(key)) returns expected {
+    if filled_in(series, method, limits, widths) returns filled {
       every k, each in series.stream {
         if each.key == key and each.point.time == time and each.point.reading is :missing {
-          filled.stream[k].point.reading == rules.marked_filled(expected[0].reading)
+          filled.stream[k].point.reading == rules.marked_filled(expected.points[0].reading)
         }
       }
     }
@@ -105,6 +133,7 @@ pub proof fn keyed_calls_ignore_the_future(
   b: KeyedSeries<Int, Int>,
   now: Int,
   limits: Map<Int, MaxAge>,
+  widths: Map<Int, MaxWidth>,
   items: [(Int, Int)],
   grid: Grid,
   summary: KeyedSummary,
@@ -120,14 +149,14 @@ pub proof fn keyed_calls_ignore_the_future(
     }
   }
 
-  claim if filled_in(a, :previous, limits) returns left {
-    if filled_in(b, :previous, limits) returns right {
+  claim if filled_in(a, :previous, limits, widths) returns left {
+    if filled_in(b, :previous, limits, widths) returns right {
       streams_agree(left.stream, right.stream, now)
     }
   }
 
-  claim if resampled(a, grid, :previous, limits) returns left {
-    if resampled(b, grid, :previous, limits) returns right {
+  claim if resampled(a, grid, :previous, limits, widths) returns left {
+    if resampled(b, grid, :previous, limits, widths) returns right {
       streams_agree(left.stream, right.stream, now)
     }
   }
@@ -149,6 +178,7 @@ pub proof fn keyed_calls_ignore_the_future(
   }
 
   keyed_lookups_agree(a.stream, b.stream, now)
-  resamplings_agree(a, b, now, grid, limits)
+  keyed_widths_agree(a.stream, b.stream, now)
+  resamplings_agree(a, b, now, grid, limits, widths)
   summaries_agree(a, b, now, grid, summary)
 }

@@ -6,8 +6,8 @@ proof fn step_shows_ages(series: Series<Int>, step: Step) {
   claim if apply_to_clock(series, step) returns next { all_show_their_age(next.points) }
 
   match step {
-    :fill(method, max_age) => fill_shows_ages(series, method, max_age)
-    :resample(_, method, max_age) => lookups_show_ages(series.points, method, max_age)
+    :fill(method, max_age, max_width) => fill_shows_ages(series, method, max_age, max_width)
+    :resample(_, method, max_age, max_width) => lookups_show_ages(series.points, method, max_age)
     :join(times, method, max_age) => join_shows_ages(series, times, method, max_age)
     :aggregate(grid, _) => aggregate_shows_ages(series, grid)
   }
@@ -20,9 +20,14 @@ proof fn lookups_show_ages(points: [Point<Int>], method: Method<Int>, max_age: M
   }
 }
 
-proof fn fill_shows_ages(series: Series<Int>, method: Method<Int>, max_age: MaxAge?) {
+proof fn fill_shows_ages(
+  series: Series<Int>,
+  method: Method<Int>,
+  max_age: MaxAge?,
+  max_width: MaxWidth?,
+) {
   require all_show_their_age(series.points), stays_between(method)
-  claim if series.fill(method, max_age) returns next { all_show_their_age(next.points) }
+  claim if series.fill(method, max_age, max_width) returns next { all_show_their_age(next.points) }
 
   lookups_show_ages(series.points, method, max_age)
 }

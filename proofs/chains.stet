@@ -38,8 +38,9 @@ proof fn step_ignores_the_future(a: Series<Int>, b: Series<Int>, step: Step, now
   equal_pasts_are_shared(a, b, now)
   shared = cut(a.points, now)
   match step {
-    :fill(method, max_age) => fill_agrees(a, b, shared, now, method, max_age)
-    :resample(grid, _, max_age) => resample_agrees(a, b, shared, now, grid, max_age)
+    :fill(method, max_age, max_width) => fill_agrees(a, b, shared, now, method, max_age, max_width)
+    :resample(grid, _, max_age, max_width) =>
+      resample_agrees(a, b, shared, now, grid, max_age, max_width)
     :join(times, _, max_age) => join_agrees(a, b, shared, now, times, max_age)
     :aggregate(grid, summary) => aggregate_agrees(a, b, shared, now, grid, summary)
   }
@@ -62,6 +63,17 @@ proof fn lookups_agree(a: Series<Int>, b: Series<Int>, shared: Size, now: Int, m
   }
 }
 
+// Nor can a point after `now` change how wide `:previous` finds a dropout by then.
+proof fn widths_agree(a: Series<Int>, b: Series<Int>, shared: Size, now: Int) {
+  require differ_only_later(a, b, shared, now)
+  claim every time: Int, limit: Int {
+    if time <= now {
+      rules.is_too_wide(a.points, time, true, limit)
+        == rules.is_too_wide(b.points, time, true, limit)
+    }
+  }
+}
+
 proof fn fill_agrees(
   a: Series<Int>,
   b: Series<Int>,
@@ -69,14 +81,19 @@ proof fn fill_agrees(
   now: Int,
   method: Method<Int>,
   max_age: MaxAge?,
+  max_width: MaxWidth?,
 ) {
   require differ_only_later(a, b, shared, now), method is :previous
-  claim if a.fill(method, max_age) returns left {
-    if b.fill(method, max_age) returns right { past(left.points, now) == past(right.points, now) }
+  claim if a.fill(method, max_age, max_width) returns left {
+    if b.fill(method, max_age, max_width) returns right {
+      past(left.points, now) == past(right.points, now)
+    }
   }
 
   lookups_agree(a, b, shared, now, max_age)
-  if a.fill(method, max_age) returns left and b.fill(method, max_age) returns right {
+  widths_agree(a, b, shared, now)
+  if a.fill(method, max_age, max_width) returns left
+      and b.fill(method, max_age, max_width) returns right {
     agreeing_pasts_are_equal(left.points, right.points, now)
   }
 }
@@ -88,17 +105,19 @@ proof fn resample_agrees(
   now: Int,
   grid: Grid,
   max_age: MaxAge?,
+  max_width: MaxWidth?,
 ) {
   require differ_only_later(a, b, shared, now)
-  claim if a.resample(grid, :previous, max_age) returns left {
-    if b.resample(grid, :previous, max_age) returns right {
+  claim if a.resample(grid, :previous, max_age, max_width) returns left {
+    if b.resample(grid, :previous, max_age, max_width) returns right {
       past(left.points, now) == past(right.points, now)
     }
   }
 
   lookups_agree(a, b, shared, now, max_age)
-  if a.resample(grid, :previous, max_age) returns left
-      and b.resample(grid, :previous, max_age) returns right {
+  widths_agree(a, b, shared, now)
+  if a.resample(grid, :previous, max_age, max_width) returns left
+      and b.resample(grid, :previous, max_age, max_width) returns right {
     agreeing_pasts_are_equal(left.points, right.points, now)
   }
 }
@@ -163,16 +182,21 @@ proof fn step_keeps_sources(series: Series<Int>, step: Step) {
   }
 
   match step {
-    :fill(method, max_age) => fill_keeps_sources(series, method, max_age)
-    :resample(_, method, max_age) => lookups_keep_sources(series.points, method, max_age)
+    :fill(method, max_age, max_width) => fill_keeps_sources(series, method, max_age, max_width)
+    :resample(_, method, max_age, max_width) => lookups_keep_sources(series.points, method, max_age)
     :join(times, method, max_age) => join_keeps_sources(series, times, method, max_age)
     :aggregate(_, _) => {}
   }
 }
 
-proof fn fill_keeps_sources(series: Series<Int>, method: Method<Int>, max_age: MaxAge?) {
+proof fn fill_keeps_sources(
+  series: Series<Int>,
+  method: Method<Int>,
+  max_age: MaxAge?,
+  max_width: MaxWidth?,
+) {
   require method is not :interpolate(_)
-  claim if series.fill(method, max_age) returns next {
+  claim if series.fill(method, max_age, max_width) returns next {
     every each in next.points { is_from(each.reading, series.points) }
   }
 }

@@ -75,6 +75,34 @@ proof fn keyed_lookups_agree(a: [KeyedPoint<Int, Int>], b: [KeyedPoint<Int, Int>
   }
 }
 
+proof fn width_needs_only_the_start(
+  points: [Point<Int>],
+  start: [Point<Int>],
+  time: Int,
+  limit: Int,
+) {
+  require start.size <= points.size, start == points[..start.size]
+  require every i in start.size..points.size { points[i].time > time }
+  claim rules.is_too_wide(points, time, true, limit) == rules.is_too_wide(start, time, true, limit)
+}
+
+proof fn keyed_widths_agree(a: [KeyedPoint<Int, Int>], b: [KeyedPoint<Int, Int>], now: Int) {
+  require keyed_rules.in_order(a), keyed_rules.in_order(b), streams_agree(a, b, now)
+  claim every key: Int, time: Int, limit: Int {
+    if time <= now {
+      rules.is_too_wide(keyed_rules.points_of(a, key), time, true, limit)
+        == rules.is_too_wide(keyed_rules.points_of(b, key), time, true, limit)
+    }
+  } by {
+    known_parts_are_equal(a, b, now)
+    known_points_come_first(a, key, now)
+    known_points_come_first(b, key, now)
+    start = keyed_rules.points_of(known_part(a, now), key)
+    width_needs_only_the_start(keyed_rules.points_of(a, key), start, time, limit)
+    width_needs_only_the_start(keyed_rules.points_of(b, key), start, time, limit)
+  }
+}
+
 spec fn due_keys(stream: [KeyedPoint<Int, Int>], time: Int) -> [Int] {
   keyed_rules.keys_of(stream).filter(key => keyed_rules.is_due(stream, key, time, true))
 }
@@ -132,10 +160,11 @@ proof fn resamplings_agree(
   now: Int,
   grid: Grid,
   limits: Map<Int, MaxAge>,
+  widths: Map<Int, MaxWidth>,
 ) {
   require streams_agree(a.stream, b.stream, now)
-  claim if resampled(a, grid, :previous, limits) returns left {
-    if resampled(b, grid, :previous, limits) returns right {
+  claim if resampled(a, grid, :previous, limits, widths) returns left {
+    if resampled(b, grid, :previous, limits, widths) returns right {
       streams_agree(left.stream, right.stream, now)
     }
   }
@@ -145,6 +174,7 @@ proof fn resamplings_agree(
   slots_agree(a.stream, b.stream, now, grid, grid.size)
   slots_agree(b.stream, a.stream, now, grid, grid.size)
   keyed_lookups_agree(a.stream, b.stream, now)
+  keyed_widths_agree(a.stream, b.stream, now)
 }
 
 proof fn summaries_agree(
