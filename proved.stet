@@ -1,5 +1,6 @@
 // The harms that must never happen, proved of the package's real calls. This file has no
 // "pub module" line, so users can't import it.
+part proved_dropouts
 part proved_keyed
 part proofs/ages
 part proofs/chains
