@@ -44,8 +44,8 @@ demo/main.stet is a longer example.
 |-|-|
 | `Series.new(points)` | A series, from `observed(time, value)` and `gap(time)` points. Read it with `.points`. |
 | `join(items, time_of, series, method, max_age)` | An `item` and a `reading` for each of your items, in your order. To join two series, pass one's `.points` as the items. |
-| `series.resample(grid, method, max_age)` | A series with a point at each grid time. |
-| `series.fill(method, max_age)` | The same series, with its missing points filled where the limit allows. |
+| `series.resample(grid, method, max_age, max_width)` | A series with a point at each grid time. You can leave out `max_width`, here and in `fill`. |
+| `series.fill(method, max_age, max_width)` | The same series, with its missing points filled where the limits allow. |
 | `series.aggregate(grid, (values, times) => …)` | A series with a summary of the observations in (t − step, t] for each grid time t. An interval without any is missing. |
 | `Grid.new(first, last, step)` | The times from `first` up to and including `last`. |
 | `Grid.covering(first, last, step)` | The multiples of `step` whose intervals cover `first` to `last`. |
@@ -91,6 +91,46 @@ interpolation. `at` is the point's own time, or for an aggregate that of its new
 
 A call on ten million sorted floats takes about half a second. One that meets a fill goes over the whole
 series to find those that are overtaken, so ask for many times in one call, and not one in each.
+
+## Leaving long dropouts empty
+Give `fill` or `resample` a `max_width` to bridge short dropouts and leave long ones empty.
+
+```stet
+import local/timealign { Grid, Series, linear, observed }
+
+fn show(series: Series<F64>) {
+  cells = series.points.map(point => point.reading.value().map(value => "{value}") else "-")
+  Console.print(cells.join(" "))
+}
+
+fn main() {
+  // The thermometer is silent from minute 10 to minute 35.
+  degrees =
+    Series<F64>.new([observed(0, 10.0), observed(10, 20.0), observed(35, 45.0), observed(40, 50.0)])
+  grid = Grid.new(0, 40, step: 5)
+  show(degrees.resample(grid, :interpolate(linear), max_age: 15))
+  show(degrees.resample(grid, :interpolate(linear), max_age: 15, max_width: 15))
+  show(degrees.resample(grid, :previous, max_age: none, max_width: 15))
+}
+```
+```text
+10 15 20 - 30 35 - 45 50
+10 15 20 - - - - 45 50
+10 10 20 20 20 20 - 45 50
+```
+
+- **A dropout** is the time strictly between two neighboring observations, and its width is the
+  difference of their times. An aggregate counts as an observation at its stamp. Gaps and fills don't
+  end a dropout.
+- **In one that's wider than `max_width`,** a gap stays missing and a grid time gets missing, even if the
+  series has a fill there. `fill` keeps the values that you had, and `max_age` still applies elsewhere.
+- **Before the first observation or after the last,** the width runs from that observation to the time
+  asked for. With no observations, every time is too wide.
+- **`:previous` fills the start of a long dropout,** as in the last line above. It never looks ahead, so
+  it can't know when a dropout will end, and goes by the observations up to the time asked for. It gives
+  missing once the last of them is more than `max_width` behind, or if there are none yet.
+- **`max_width` may be 0, or `none`** for no limit, which is the default. A negative one panics, so check
+  a number from outside with `MaxWidth.of(n) else fail …`. As with `MaxAge.of`, don't leave out the `else`.
 
 ## Many symbols or sensors
 A `KeyedSeries` holds points that each have a key. A key can be anything that a Map's can, such as text,
@@ -159,14 +199,16 @@ X: no fresh quote
 | `log.keys()` | Each key that has a point, even a gap, in the order that they first appear in the stream. |
 | `log.series(key)` | A copy of one key's points, as a `Series`. It's empty for an unknown key. |
 | `join_keyed(items, key_of, time_of, log, method, max_age)` | An `item` and a `reading` from its own key, for each of your items, in your order. An unknown key gives missing. |
-| `log.fill(method, max_age)` | The same keys and times in the same order, with each gap filled from its own key. |
-| `log.resample(grid, method, max_age)` | A keyed series, in order of grid time and then of `log.keys()`. |
+| `log.fill(method, max_age, max_width)` | The same keys and times in the same order, with each gap filled from its own key. |
+| `log.resample(grid, method, max_age, max_width)` | A keyed series, in order of grid time and then of `log.keys()`. |
 | `log.aggregate(grid, (key, values, times) => …)` | The same, with a summary of each key's intervals. |
 | `log.table(grid, columns)` | A row for each grid time, with its `time`, and in `readings` one for each `Column { key, method, max_age }`, in your order. An unknown key gives missing. |
 
 - **`max_age` is a function of the key** in `join_keyed`, `fill` and `resample`. Write `_ => 500` for
   one limit, `_ => none` for none, or `key => limits[key]` for a `Map` of `MaxAge?` that has every key
   of the series. `limits.get(key)` would give no limit to a key that you left out.
+- **So is `max_width`,** if you give it to `fill` or `resample`, and each key has its own dropouts. Its
+  default is `no_limit`, which is the same as `_ => none`.
 - **Looking backward doesn't reveal a key early.** By `:previous`, and in `aggregate`, a key has no point
   at the grid times before its own first point. If that's all of them, it isn't in the result. By the
   other methods, every key has a point at every grid time. A table leaves nothing out.
@@ -181,6 +223,7 @@ The proofs are for series of Ints, with Ints as keys. Other types run the same c
 **Each call's answer** (beside its code)
 - `join`, `resample` and `fill` give one answer for each item, grid time or point, and it's the one
   that the rules above describe (core/rules.stet). `fill` leaves alone every point that had a value.
+  The rules include `max_width`, with or without keys.
 - `aggregate` gives your function exactly the observations in each interval, stamps the result at the
   interval's end, and dates it by the newest of them.
 - `Series.new` sorts without losing a point or reordering equal times.
@@ -193,28 +236,34 @@ The proofs are for series of Ints, with Ints as keys. Other types run the same c
   times described above, in that order, and each reading is the one that the rules give from that key's
   points (core/keyed_rules.stet).
 
-**What can't go wrong** (proved.stet and proved_keyed.stet)
+**What can't go wrong** (proved.stet, proved_dropouts.stet and proved_keyed.stet)
 - Adding or changing later points never alters the result for an earlier time. That holds from your
   unsorted list, through `Series.new` and any chain of `aggregate` and of `join`, `resample` and `fill`
-  by `:previous`. The chain has to keep the same grids and items, and your summary has to depend only on
-  its arguments.
+  by `:previous`, with any limits. The chain has to keep the same grids and items, and your summary has to
+  depend only on its arguments.
 - In one call, the answer for a time doesn't depend on your other items, or on where the grid ends.
 - Each value that `join`, `resample` or `fill` looks up has its sources within `max_age`. They're ones
   that the input had, and it's marked observed only if the input has that observation at that time.
 - If the closest value on the side that you asked for is an observation or an aggregate, with no tie,
-  and it's within `max_age`, that's the value you get.
+  and it's within `max_age`, that's the value you get without a `max_width`.
 - Fills and gaps never change the answer at an observation's own time.
 - In a series without aggregates, whatever fills it holds, no method gives a value from before the latest
   observation at or before the time, or from after the first one at or after it. `:previous`, `:next` and
-  `:nearest` give a value whenever the side that you asked for has an observation within `max_age`.
+  `:nearest` give a value whenever the side that you asked for has an observation within `max_age`, unless
+  you give a `max_width`.
 - After any chain of those three that doesn't interpolate, each value still has the sources that it had
   in your list, so it's no fresher.
 - After any chain of all four calls, an interpolated value's sources still span both of its ends, and an
   aggregate is dated by its newest observation. That's proved for a series whose values are their times,
   with the largest as each summary.
+- A `max_width` only ever turns an answer into missing, and never at the time of an observation or an
+  aggregate. `fill` still keeps every value that you had.
+- Between two observations, a dropout that's within `max_width` keeps all of its answers, and a wider one
+  gets none, except by `:previous` for its first `max_width`.
 - On a `Grid.covering` of all your points, the intervals' counts add up to the number of observations.
 - Each reading that `join_keyed`, `table` or the keyed `fill` or `resample` looks up is what `join` gives
-  from a series of only that key's points, except that `fill` marks it as filled.
+  from a series of only that key's points, except that `fill` marks it as filled. If the key has a
+  `max_width`, it's what `resample` gives from that series.
 - If two keyed series' streams are the same up to some time, whatever points and keys come later, so are
   the results of `aggregate`, and of `join_keyed`, `fill`, `resample` and a table's columns by
   `:previous`. The earlier results have the same readings and keys, in the same order. Your limits and
@@ -228,12 +277,13 @@ The proofs are for series of Ints, with Ints as keys. Other types run the same c
 - In the calls without keys, a lookup's search tests at most `points + times` points in each direction, and each call works out
   which fills are overtaken at most once. `aggregate` tests at most `points + intervals + 1` to find its
   intervals, and gathers at most `points`. Copies and other loops aren't counted, and nor is the work
-  of finding the overtaken fills.
+  of finding the overtaken fills or measuring the dropouts.
 
 ## What's only tested
 - That the rest of the work on sorted input is linear. test/scale.stet times each call on a million
-  points, with long runs of gaps, fills, overtaken fills and equal timestamps, and with empty and crowded
-  intervals. Its limit catches quadratic work, but not a factor of log n.
+  points, with long runs of gaps, fills, overtaken fills and equal timestamps, with long and short
+  dropouts, and with empty and crowded intervals. Its limit catches quadratic work, but not a
+  factor of log n.
 - That keyed calls are linear too. The same script tries from one key to a million, grids that are mostly
   before the keys' first points, and 250,000 columns that share a key. One case isn't quite linear: if a
   table's reading has to pass over n fills or aggregates whose sources are all different and out of its
@@ -251,5 +301,6 @@ The tests also compare each call with a slow model, and try random chains of cal
 stale values, hidden late readings and leaks between keys.
 
 ## What's checked at run time
-These panic: a `max_age` that's negative, and a `Point`, `Sources` or `Position` that you build by hand
-with its times out of order. The package also checks, on each call, that its own lists are in order.
+These panic: a `max_age` or a `max_width` that's negative, and a `Point`, `Sources` or `Position` that
+you build by hand with its times out of order. The package also checks, on each call, that its own lists
+are in order.
