@@ -60,11 +60,14 @@ chain='books.aggregate(grid, (_, values, _) => values[values.size - 1]).fill(:pr
 chain="$chain.resample(grid, :previous, _ => 5).stream.map(each => each.point.reading)"
 joined='timealign.join_keyed([y, x], key => key, _ => 5, books, :interpolate(hold), _ => none)'
 joined="$joined.map(row => row.reading)"
+bridged='books.fill(:next, _ => none, _ => 7).resample(grid, :nearest, _ => none, _ => 2)'
+bridged="$bridged.stream.map(each => each.point.reading)"
 column='timealign.Column { key: x, method: :previous, max_age: none }'
 table="books.table(grid, [$column]).flat_map(row => row.readings)"
 
 for rule in '' 'must only panic explicitly' 'must not panic'; do
   release "$rule" '' "$chain" '[1, 7, 2]'
   release "$rule" "$hold" "$joined" '[1]'
+  release "$rule" '' "$bridged" '[1, 7, 2]'
   release "$rule" '' "$table" '[1, 2]'
 done

@@ -45,6 +45,7 @@ fn main() {
   Console.print("{rows.filter_map(row => bids(row.reading))}")
   show(books.resample(grid, $2, max_age: none))
   show(books.fill(:next, max_age: none))
+  show(books.fill(:next, max_age: none, max_width: 7))
   show(books.aggregate(grid, (values, _) => values[values.size - 1]))
 }
 END
@@ -52,7 +53,7 @@ END
   # The cache is left out, since it can keep a proof that a user's machine wouldn't find.
   stet release --fresh
   out/main > "$work/printed"
-  printf '%s\n' '[2, 1]' "$3" '[1, 2, 2]' '[1, 2]' | diff - "$work/printed"
+  printf '%s\n' '[2, 1]' "$3" '[1, 2, 2]' '[1, 2]' '[1, 2]' | diff - "$work/printed"
 }
 
 hold='fn hold(before: Book, _after: Book, _position: timealign.Position) -> Book { before }'
