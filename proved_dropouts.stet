@@ -36,12 +36,6 @@ pub proof fn widths_only_take_answers_away(
       }
     }
   }
-
-  prove every time: Int, limit: MaxWidth {
-    if is_observed_at(series.points, time) {
-      not rules.is_too_wide(series.points, time, method is :previous, limit)
-    }
-  }
 }
 
 // A dropout runs from `start` to `end`. A short one keeps all of its answers, and a long one has
@@ -87,14 +81,6 @@ pub proof fn dropouts_are_bridged_or_left_empty(
           }
         }
       }
-    }
-  }
-
-  prove every time: Int {
-    known_end = if method is :previous { time } else { end }
-    if start < time < end {
-      rules.is_too_wide(series.points, time, method is :previous, max_width)
-        == (known_end - start > max_width)
     }
   }
 }

@@ -91,6 +91,8 @@ proof fn fill_agrees(
   }
 
   lookups_agree(a, b, shared, now, max_age)
+
+  // The width limit empties the same earlier gaps in both.
   widths_agree(a, b, shared, now)
   if a.fill(method, max_age, max_width) returns left
       and b.fill(method, max_age, max_width) returns right {

@@ -99,6 +99,8 @@ proof fn keyed_widths_agree(a: [KeyedPoint<Int, Int>], b: [KeyedPoint<Int, Int>]
     known_points_come_first(b, key, now)
     start = keyed_rules.points_of(known_part(a, now), key)
     width_needs_only_the_start(keyed_rules.points_of(a, key), start, time, limit)
+
+    // The other stream has the same start, so it gives the same width.
     width_needs_only_the_start(keyed_rules.points_of(b, key), start, time, limit)
   }
 }
