@@ -81,7 +81,8 @@ pub fn points_at<T: Owned + Copy>(
 fn keep_earlier<T: Owned + Copy>(earlier: T, _later: T, _position: Position) -> T { earlier }
 
 // Like points_at, but a time in a dropout that's wider than `max_width` gets a missing point.
-pub fn bridged_at<T: Owned + Copy>(
+// It's inline so that a keyed call without a width limit doesn't pay for another call on each key.
+pub inline fn bridged_at<T: Owned + Copy>(
   series: Series<T>,
   times: [Int],
   method: Method<T>,
