@@ -292,7 +292,7 @@ The proofs are for series of Ints, with Ints as keys. Other types run the same c
   proof that keyed calls ignore the future starts from the stream.
 - That a call holds at most a few copies of a value for each time that it returns it.
 - That a program can add the package and be released, even if it says `must not panic`, or its values
-  hold a Map (test/backtest.sh, test/importer.sh and slow/keyed_importer.sh).
+  hold a Map (test/backtest.sh, slow/importer.sh and slow/keyed_importer.sh).
 - That the examples on this page print what they show (test/readme.sh).
 - The arithmetic of `linear` and `fraction`, and that `linear` stays between two finite values.
 - Which error a grid fails with, and that a failure in your summary function reaches you.

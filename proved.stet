@@ -610,7 +610,7 @@ fn hold(before: Int, _after: Int, _position: Position) -> Int { before }
 // No input makes a call panic. That's claimed here, and the package has no `must` line and no
 // `proved require`, since those would make each user's release prove all of its claims again for
 // their own types. That's slow, and with a `proved require` in the lookups it fails for a value
-// that holds a Map, which test/importer.sh would catch.
+// that holds a Map, which slow/importer.sh would catch.
 pub fn make_every_call(
   take points: List<Point<Int>>,
   times: [Int],

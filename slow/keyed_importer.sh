@@ -1,5 +1,5 @@
 #!/bin/sh
-# Like test/importer.sh, for the keyed calls. The keys are pairs that hold text, and the values hold
+# Like slow/importer.sh, for the keyed calls. The keys are pairs that hold text, and the values hold
 # a Map. Run it from the package's folder.
 set -eu
 

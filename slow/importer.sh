@@ -1,5 +1,6 @@
 #!/bin/sh
 # Releases programs that add this package as a user would, and whose values hold a Map.
+# Run it from the package's folder.
 #
 # A user's release may prove the package's claims again, for their own types and for the functions
 # that they interpolate with, and those proofs can fail where the ones here pass.
