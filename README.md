@@ -222,8 +222,8 @@ The proofs are for series of Ints, with Ints as keys. Other types run the same c
 
 **Each call's answer** (beside its code)
 - `join`, `resample` and `fill` give one answer for each item, grid time or point, and it's the one
-  that the rules above describe (core/rules.stet). `fill` leaves alone every point that had a value.
-  The rules include `max_width`, with or without keys.
+  that the rules above and in NOTES.md describe, under any `max_age` and `max_width` (core/rules.stet).
+  `fill` leaves alone every point that had a value.
 - `aggregate` gives your function exactly the observations in each interval, stamps the result at the
   interval's end, and dates it by the newest of them.
 - `Series.new` sorts without losing a point or reordering equal times.
@@ -236,48 +236,66 @@ The proofs are for series of Ints, with Ints as keys. Other types run the same c
   times described above, in that order, and each reading is the one that the rules give from that key's
   points (core/keyed_rules.stet).
 
-**What can't go wrong** (proved.stet, proved_dropouts.stet and proved_keyed.stet)
-- Adding or changing later points never alters the result for an earlier time. That holds from your
-  unsorted list, through `Series.new` and any chain of `aggregate` and of `join`, `resample` and `fill`
-  by `:previous`, with any limits. The chain has to keep the same grids and items, and your summary has to
-  depend only on its arguments.
-- In one call, the answer for a time doesn't depend on your other items, or on where the grid ends.
-- Each value that `join`, `resample` or `fill` looks up has its sources within `max_age`. They're ones
-  that the input had, and it's marked observed only if the input has that observation at that time.
-- If the closest value on the side that you asked for is an observation or an aggregate, with no tie,
-  and it's within `max_age`, that's the value you get without a `max_width`.
-- Fills and gaps never change the answer at an observation's own time.
-- In a series without aggregates, whatever fills it holds, no method gives a value from before the latest
-  observation at or before the time, or from after the first one at or after it. `:previous`, `:next` and
-  `:nearest` give a value whenever the side that you asked for has an observation within `max_age`, unless
-  you give a `max_width`.
-- After any chain of those three that doesn't interpolate, each value still has the sources that it had
-  in your list, so it's no fresher.
-- After any chain of all four calls, an interpolated value's sources still span both of its ends, and an
-  aggregate is dated by its newest observation. That's proved for a series whose values are their times,
-  with the largest as each summary.
+**Looking backward never sees the future** (proved.stet)
+- Take any chain of `aggregate` and of `join`, `resample` and `fill` by `:previous`, with any limits. Adding
+  or changing later points in your list, sorted or not, never alters its result for an earlier time. The
+  chain has to keep the same grids and items, and your summary has to depend only on its arguments.
+- In one call, by any method, the answer for a time doesn't depend on your other items, or on where the
+  grid ends.
+
+**Which value you get, and how old it is** (proved.stet)
+
+The first four are about the values that `join`, `resample` and `fill` look up. `fill` looks up only the
+gaps, so its result still holds any fill that you gave it, even one that's too old or overtaken.
+- A value's sources are within `max_age`, and are ones that the input had. It's marked observed only if
+  the input has that observation or aggregate at that time. An aggregate's only source is its newest
+  observation, so its others may be older than the limit.
+- If the closest value on the side that you asked for is an observation or an aggregate, with no tie, and
+  it's within `max_age`, you get it, unless a `max_width` rules it out. For `:interpolate`, that's only
+  a value at that very time.
+- Fills and gaps never change the answer at an observation's own time. That leaves out an aggregate
+  that's stamped after its newest observation.
+- In a series without aggregates, fills never hide an observation. No value comes from before the latest
+  observation at or before the time, or from after the first one at or after it. And without a
+  `max_width`, `:previous`, `:next` and `:nearest` give a value whenever the side that you asked for has an
+  observation within `max_age`.
+- After any chain of `join`, `resample` and `fill` that doesn't interpolate, each value still has the
+  sources that it had in your list, so it's no fresher.
+- If the chain also interpolates or aggregates, an interpolated value's sources still span both of its
+  ends, and an aggregate is dated by its newest observation. For chains, that's proved for a series whose
+  values are their times, with the largest as each summary.
+
+**Dropouts** (proved_dropouts.stet)
 - A `max_width` only ever turns an answer into missing, and never at the time of an observation or an
   aggregate. `fill` still keeps every value that you had.
-- Between two observations, a dropout that's within `max_width` keeps all of its answers, and a wider one
-  gets none, except by `:previous` for its first `max_width`.
-- On a `Grid.covering` of all your points, the intervals' counts add up to the number of observations.
-- Each reading that `join_keyed`, `table` or the keyed `fill` or `resample` looks up is what `join` gives
-  from a series of only that key's points, except that `fill` marks it as filled. If the key has a
-  `max_width`, it's what `resample` gives from that series.
-- If two keyed series' streams are the same up to some time, whatever points and keys come later, so are
-  the results of `aggregate`, and of `join_keyed`, `fill`, `resample` and a table's columns by
-  `:previous`. The earlier results have the same readings and keys, in the same order. Your limits and
-  your summary have to depend only on their arguments.
-- `Series.new`, `join`, `resample`, `fill`, `aggregate`, their keyed versions and `table` never panic,
-  given enough memory and functions that don't.
+- Between two observations, a dropout that's within `max_width` keeps all of its answers. In a wider one,
+  gaps and grid times get missing, except that `:previous` keeps its answers up to `max_width` after
+  the dropout starts.
 
-**Cost on sorted input,** equal timestamps included (linear_cost.stet)
-- No call uses `sort_by_time`, the package's one sort. A change that called one of std's sorts directly
-  would get past this proof.
-- In the calls without keys, a lookup's search tests at most `points + times` points in each direction, and each call works out
-  which fills are overtaken at most once. `aggregate` tests at most `points + intervals + 1` to find its
-  intervals, and gathers at most `points`. Copies and other loops aren't counted, and nor is the work
-  of finding the overtaken fills or measuring the dropouts.
+**Keys** (proved_keyed.stet)
+- One key's points never affect another's readings. Each reading that `join_keyed`, `table` or the keyed
+  `fill` or `resample` looks up is the one that a series of only that key's points gives, under the same
+  limits.
+- Looking backward never sees later points or keys. If two streams are the same up to some time, their
+  results up to then have the same readings and keys, in the same order. That holds for `aggregate`, and
+  for `join_keyed`, `fill`, `resample` and a table's columns by `:previous`. Your limits and your summary
+  have to depend only on their arguments.
+
+**No panics** (proved.stet)
+- `Series.new`, `join`, `resample`, `fill`, `aggregate`, their keyed versions and `table` never panic,
+  given enough memory and limits that aren't negative. That's proved with one simple interpolation and
+  one simple summary. Your own functions can still panic.
+
+**Part of the linear cost** (linear_cost.stet)
+
+These count a call's sorts and searches. That the whole call is linear is only tested, and that includes
+copying values, finding overtaken fills and measuring dropouts.
+- If your points and items are in order of time, even with ties, no call uses the package's one sort,
+  `sort_by_time`. A change that called one of std's sorts directly would get past this proof.
+- Without keys, one `join`, `resample` or `fill` tests at most `points + times` points in each direction,
+  where `times` is how many answers it returns. It works out which fills are overtaken at most once.
+- Without keys, `aggregate` tests at most `points + intervals + 1` points to find its intervals, and
+  gathers at most `points`.
 
 ## What's only tested
 - That the rest of the work on sorted input is linear. test/scale.stet times each call on a million
