@@ -55,3 +55,50 @@ I read each line against its claims, and reworded those that could mislead:
 - "Any chain of those three" seemed to mean three methods, but it's `join`, `resample` and `fill`.
 - "Never panic" is proved with one sample interpolation and summary, and for limits that aren't negative.
 - Only part of the linear cost is proved, which that section now says first.
+
+## 2027-01-06, a second review, at 8a445e0
+**No bug found.**
+
+### What I tried
+I looked where the review above didn't, again through programs that add the package.
+- Running and releasing over 40 programs, about half with a `must` line. They had decimals, optionals,
+  Deques, Boxes and recursive variants as values, bytes and Bools as keys, a generic wrapper, several tasks
+  reading one series, and functions that keep state or use ports. Each release printed what `stet run` did.
+  `stet prove deps` passed for one that makes every keyed call.
+- Saving points as JSON and loading them, with times in nanoseconds. Forged points were refused, and code
+  that changes a series' points or a grid's step didn't compile. A negative limit panicked whenever it was used.
+- 20,000 keyed series drawn from a known line, with ties and width limits, on a nanosecond clock.
+  Interpolation gave that line, in just the dropouts that were short enough. Cutting off later points
+  never changed the earlier results of a backward chain.
+- A million points with text values, up to 100,000 text keys, a map of limits, and an interpolation that
+  carries a large table, and sorting reversed input. Each call took under 1 s, even with `stet run`.
+- One program against the package before and after the width limit (b4768db). Its totals were the same,
+  and its times were within 8%.
+- Merging the same points twice, correcting and shifting readings, and aggregating aggregates.
+
+### For the owner to decide
+I saw each of these. README.md and NOTES.md don't rule them out, but they could hurt a user. The numbers
+go on from the list above.
+
+12. **`join_keyed` calls `time_of` key by key, where `join` calls it in the items' order.** So a `time_of`
+    that keeps a running clock can give a backtest a later quote. X has 1 at 0, and Y has 50 at 0 and 99 at 25.
+    Join orders for X, Y and X, each 10 after the last, by previous, with
+    `order => { clock += order.wait; clock }`. Y's order, meant for 20, gets 99 from 25, where `join` on Y's
+    series gives it 50. I don't count it as a bug, since the answer is right for the time that `time_of`
+    returned. But README.md doesn't say that `time_of` has to depend only on its item.
+13. **Filling first can make `:nearest` and `:interpolate` much worse.** Take 0 at 0, a gap at 90, and 100
+    at 100. Nearest at 94 gives 100, and interpolation at 95 gives 95. After a fill by previous they give 0
+    and 50. That 50 has the same sources as the 95, so its marks don't show the difference.
+14. **A correction at the same timestamp only counts from that time on.** With 0 at 0, 999 at 10 and then
+    10 at 10, nearest and interpolation give 10 at 10. At 9 they give 999 and 899.1.
+15. **A merge can count an observation twice.** R is 1 at 1, 2 at 10, 4 at 14 and 8 at 25, and its sum at 10,
+    every 10, is 3. Merge R with its own resampling by previous at 10, 20 and 30, and that sum is 5, since
+    the resampled point at 10 is still marked observed.
+16. **Totals can lose observations without warning.** R adds up to 15. Summing it on
+    `Grid.new(0, 25, step: 10)` gives 7 in all, since that grid ends at 20, where `Grid.covering` gives 15.
+    Resampling it by previous at 10, 20 and 30 and then summing gives 2, since fills don't count.
+17. **Aggregating twice moves observations if the steps don't nest.** Summing R every 15 gives 7 at 15 and
+    8 at 30. Summing it every 10 and then every 15 gives 3 and 12.
+18. **Shifting a point's time doesn't shift when it was observed.** Correct R for a time zone with
+    `Point { ..point, time: point.time + 3600 }`, and each point acts as an aggregate that's 3600 old.
+    By previous at 3610 with `max_age: 60` you get missing. Shifting the other way panics.
