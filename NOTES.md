@@ -1,13 +1,7 @@
 # Notes
 
 ## Open questions about the spec
-- Should `:previous` leave the whole of a long dropout empty? The width limit's ticket says so ("by any
-  method"), but a dropout's full width depends on the observation that ends it, and rule 1 forbids
-  looking at that. So rule 1 wins: `:previous` measures from the last observation to the time asked for.
-  With observations at 10 and 35 and a width limit of 15, it still fills up to 25, just as it would have
-  before 35 arrived. For the same reason, a time before the first observation is too wide for any limit,
-  even if a fill could serve it. All of the ticket's cases hold. Emptying the whole dropout would need a
-  new method that's declared to look ahead.
+None.
 
 ## Rules that must always hold
 1. Looking backward never sees the future: adding or changing later items doesn't alter what
@@ -34,6 +28,8 @@
 11. A width limit only ever turns an answer into missing. It never does so at an observation's own time,
     and filling still keeps every value that I had.
 12. Programs that give no width limit run unchanged, with the same answers and speed.
+13. Previous fills the start of a long dropout, since it mustn't look ahead to see where that ends. It
+    measures only up to the time asked for, and there's no backward method that empties the whole dropout.
 
 ## Other rules that a user would notice
 - An aggregate is as old as its newest observation.
