@@ -1,7 +1,9 @@
 import sim
 import tasks
 import timealign { Grid, MaxAge, MaxWidth, Method, Position, Reading, Series, gap, observed }
-import ./helpers { all_methods, between, carried, point, series_of, straight, thermometer }
+import ./helpers {
+  all_methods, between, carried, off_the_clock, point, series_of, straight, thermometer,
+}
 import ./model { Entry, Limit, Tick, bridged_at, points_of }
 
 fn resampled_at(
@@ -56,6 +58,41 @@ test "gaps and fills don't end a dropout, and filling keeps a fill that's in one
   expect series.fill(:nearest, max_age: none, max_width: each(15, 0))
     == Series.new(known + [point(10, carried(20, 10))])
   expect resampled_at(series, 20, :nearest, 15) == :missing
+}
+
+test "a resampled series' dropouts end at its fills' sources" {
+  series = off_the_clock()
+  expect values(series) == [10, 20, none, 40, none, none, none, none, 90]
+
+  filled = series.fill(:interpolate(straight), max_age: none, max_width: 20)
+  expect values(filled) == [10, 20, 30, 40, none, none, none, none, 90]
+  expect filled.points[2] == point(20, between(30, 11, 31))
+  expect series.fill(:interpolate(straight), max_age: none, max_width: 19) == series
+}
+
+test "previous measures a resampled series' dropouts from its fills' sources" {
+  filled = off_the_clock().fill(:previous, max_age: none, max_width: 20)
+  expect filled.points[2..8].map(each => each.reading)
+    == [carried(20, 11), carried(40, 31), carried(40, 31), carried(40, 31), :missing, :missing]
+}
+
+test "a fill's source ends a dropout, however far it is from the fill" {
+  series = Series<Int>.new([observed(0, 1), gap(5), point(10, carried(2, 100))])
+  expect series.fill(:nearest, max_age: none, max_width: 15) == series
+  expect series.fill(:previous, max_age: none, max_width: 15).points[1] == point(5, carried(1, 0))
+}
+
+test "previous doesn't count a fill's source before the fill's stamp" {
+  series = Series.new([observed(0, 1), point(20, carried(2, 9))])
+  expect series.resample(Grid.new(12, 20, step: 8), :previous, max_age: none, max_width: 11).points
+    == [gap(12), point(20, carried(2, 9))]
+}
+
+test "both sources end a dropout, even if their fill is overtaken and too old" {
+  series = Series.new([observed(0, 1), observed(30, 2), point(99, between(3, 10, 20))])
+  grid = Grid.new(5, 25, step: 10)
+  expect values(series.resample(grid, :nearest, max_age: 15, max_width: 10)) == [1, 1, 2]
+  expect values(series.resample(grid, :nearest, max_age: 15, max_width: 9)) == [none, none, none]
 }
 
 test "an aggregate ends a dropout at its stamp" {

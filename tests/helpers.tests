@@ -1,7 +1,7 @@
 // Short ways to write series and expected readings.
 import timealign {
-  KeyedPoint, KeyedSeries, MaxAge, Method, Point, Position, Reading, Series, Sources, join, keyed,
-  observed,
+  Grid, KeyedPoint, KeyedSeries, MaxAge, Method, Point, Position, Reading, Series, Sources, join,
+  keyed, observed,
 }
 
 pub fn series_of(samples: [(Int, Int)]) -> Series<Int> {
@@ -10,6 +10,13 @@ pub fn series_of(samples: [(Int, Int)]) -> Series<Int> {
 
 // A thermometer that's silent from 10 to 35.
 pub fn thermometer() -> Series<Int> { series_of([(0, 10), (10, 20), (35, 45), (40, 50)]) }
+
+// A thermometer that reports a little off the clock, resampled so that only fills and gaps are
+// left.
+pub fn off_the_clock() -> Series<Int> {
+  series_of([(1, 10), (11, 20), (31, 40), (81, 90)])
+    .resample(Grid.new(0, 80, step: 10), :nearest, max_age: 2)
+}
 
 pub fn carried(value: Int, source: Int) -> Reading<Int> { between(value, source, source) }
 

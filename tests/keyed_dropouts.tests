@@ -1,5 +1,5 @@
 import timealign { Grid, KeyedSeries, MaxWidth, Point, Series, keyed }
-import ./helpers { Symbols, all_methods, carried, entry, quote, thermometer }
+import ./helpers { Symbols, all_methods, carried, entry, off_the_clock, quote, thermometer }
 import ./keyed_model { Limits, Log, alone, keyed_points, keys_by, keys_of, limit_of }
 import ./model { Limit, Tick, bridged_at }
 
@@ -30,6 +30,18 @@ test "each key is filled under its own width limit, and another key doesn't end 
   series = Symbols.new(known + [entry("Y", 20, :missing)])
   expect series.fill(:nearest, _ => none, max_width: width_of)
     == Symbols.new(known + [entry("Y", 20, carried(20, 10))])
+}
+
+test "a key's dropouts end at its own fills' sources, and not at another key's" {
+  x = off_the_clock().points.map(each => keyed<Text, Int>("X", each))
+  series = Symbols.new(x + [entry("Y", 40, carried(7, 45))])
+  expect series.fill(:previous, _ => none, _ => 20).series("X").points[2].reading == carried(20, 11)
+  for method in all_methods() {
+    for width in [19, 20] {
+      expect series.fill(method, _ => none, _ => width).series("X")
+        == off_the_clock().fill(method, none, width)
+    }
+  }
 }
 
 test "a key that has no answer to give needs no width limit" {
