@@ -38,9 +38,38 @@ pub proof fn widths_only_take_answers_away(
   }
 }
 
-// A dropout runs from `start` to `end`. A short one keeps all of its answers, and a long one has
-// none, except for those that :previous gives before it can know that it's long.
-pub proof fn dropouts_are_bridged_or_left_empty(
+// Whether the point shows that something was observed at `time`. An aggregate shows its stamp.
+spec fn is_trace(point: Point<Int>, time: Int) -> Bool {
+  match point.reading {
+    :observed(_, _) => point.time == time
+    :filled(_, sources) => sources.first == time or sources.last == time
+    :missing => false
+  }
+}
+
+// Whether `time` is sure to be in a short dropout, or at one of its ends, because there are traces
+// of `start` and `end`. :previous can only know of a trace once it's stamped.
+spec fn is_short(
+  points: [Point<Int>],
+  start: Int,
+  time: Int,
+  end: Int,
+  method: Method<Int>,
+  max_width: MaxWidth,
+) -> Bool {
+  start <= time <= end
+    and if method is :previous {
+      time - start <= max_width
+        and any each in points { is_trace(each, start) and each.time <= time }
+    } else {
+      end - start <= max_width
+        and (any each in points { is_trace(each, start) })
+        and (any each in points { is_trace(each, end) })
+    }
+}
+
+// A short dropout keeps all of its answers, whatever else the series holds.
+pub proof fn short_dropouts_are_bridged(
   series: Series<Int>,
   start: Int,
   end: Int,
@@ -49,21 +78,11 @@ pub proof fn dropouts_are_bridged_or_left_empty(
   max_width: MaxWidth,
   grid: Grid,
 ) {
-  require is_observed_at(series.points, start), is_observed_at(series.points, end)
-  require every each in series.points {
-    if start < each.time < end { each.reading is not :observed(_, _) }
-  }
-
   claim if series.resample(grid, method, max_age) returns free {
     if series.resample(grid, method, max_age, max_width) returns limited {
       every k, each in limited.points {
-        known_end = if method is :previous { each.time } else { end }
-        if start < each.time < end {
-          if known_end - start > max_width {
-            each.reading is :missing
-          } else {
-            each == free.points[k]
-          }
+        if is_short(series.points, start, each.time, end, method, max_width) {
+          each == free.points[k]
         }
       }
     }
@@ -72,15 +91,44 @@ pub proof fn dropouts_are_bridged_or_left_empty(
   claim if series.fill(method, max_age) returns free {
     if series.fill(method, max_age, max_width) returns limited {
       every k, each in limited.points {
-        known_end = if method is :previous { each.time } else { end }
-        if start < each.time < end and series.points[k].reading is :missing {
-          if known_end - start > max_width {
-            each.reading is :missing
-          } else {
-            each == free.points[k]
-          }
+        if is_short(series.points, start, each.time, end, method, max_width) {
+          each == free.points[k]
         }
       }
+    }
+  }
+}
+
+// A dropout runs from `start` to `end`. A long one has no answers, except for those that :previous
+// gives before it can know that it's long.
+pub proof fn long_dropouts_are_left_empty(
+  series: Series<Int>,
+  start: Int,
+  end: Int,
+  method: Method<Int>,
+  max_age: MaxAge?,
+  max_width: MaxWidth,
+  grid: Grid,
+) {
+  require any each in series.points { is_trace(each, start) }
+  require any each in series.points { is_trace(each, end) }
+  require every each in series.points {
+    every time: Int {
+      if start < time < end { not is_trace(each, time) }
+    }
+  }
+
+  claim if series.resample(grid, method, max_age, max_width) returns limited {
+    every each in limited.points {
+      known_end = if method is :previous { each.time } else { end }
+      if start < each.time < end and known_end - start > max_width { each.reading is :missing }
+    }
+  }
+
+  claim if series.fill(method, max_age, max_width) returns limited {
+    every k, each in limited.points {
+      known_end = if method is :previous { each.time } else { end }
+      if start < each.time < end and known_end - start > max_width { each == series.points[k] }
     }
   }
 }

@@ -87,15 +87,24 @@ pub fn reading_at(
   }
 }
 
-fn is_too_wide(points: [Point<Int>], time: Int, limit: MaxWidth) -> Bool {
-  stamps = points.filter(each => each.reading is :observed(_, _)).map(each => each.time)
-  if stamps.has(time) { return false }
-  start = stamps.filter(stamp => stamp < time).max() else time
-  end = stamps.filter(stamp => stamp > time).min() else time
-  stamps.is_empty() or end - start > limit
+// The times at which the point ends a dropout.
+fn ends_of(point: Point<Int>) -> List<Int> {
+  match point.reading {
+    :observed(_, _) => [point.time]
+    :filled(_, sources) => [sources.first, sources.last]
+    :missing => []
+  }
 }
 
-// The reading under a width limit, for which :previous is only shown the points up to the time.
+fn is_too_wide(ends: [Int], time: Int, limit: MaxWidth) -> Bool {
+  if ends.has(time) { return false }
+  start = ends.filter(each => each < time).max() else time
+  end = ends.filter(each => each > time).min() else time
+  ends.is_empty() or end - start > limit
+}
+
+// The reading under a width limit, for which :previous is only shown the points and the sources up
+// to the time.
 pub fn bridged_at(
   points: [Point<Int>],
   time: Int,
@@ -104,7 +113,8 @@ pub fn bridged_at(
   max_width: MaxWidth?,
 ) -> Reading<Int> {
   shown = points.filter(each => method is not :previous or each.time <= time)
-  if max_width is some(limit) and is_too_wide(shown, time, limit) { return :missing }
+  ends = shown.flat_map(ends_of).filter(end => method is not :previous or end <= time)
+  if max_width is some(limit) and is_too_wide(ends, time, limit) { return :missing }
   reading_at(points, time, method, max_age)
 }
 
