@@ -17,7 +17,8 @@ None.
 5. Filling gaps never changes a value that I already had.
 6. Each observation that the grid covers counts in exactly one interval, stamped at its end.
 7. On sorted input, the work is linear in input plus output, however many keys there are and however
-   they're mixed, and however long the dropouts are. The owner accepts one exception: a table's reading
+   they're mixed, and however long the dropouts are. The owner accepts two exceptions. A call with a
+   width limit may sort the fills' first or last sources, if they're out of order. And a table's reading
    that has to pass over n fills or aggregates, whose sources are all different and out of its reach,
    takes about 2 log n steps. Observations, gaps and overtaken fills never add to n.
 8. Fills never change what I get at an observation's own time.
@@ -38,8 +39,8 @@ None.
 - `none` means no limit, and README.md warns that `MaxAge.of` and `MaxWidth.of` give it for a negative
   number.
 - An observation or an aggregate ends a dropout even if it's too old for `max_age`.
-- Dropouts are those of the series that a call is given. Resampling keeps only the observations that are
-  on the grid, so its result may have wider ones.
+- Dropouts are those of the series that a call is given. Resampling keeps a trace only of the observations
+  that it used, and aggregating only of its stamps, so their results may have different ones.
 - Lookups pass over missing points, so a gap doesn't hide the value before it.
 - Among the points that aren't passed over, "previous", "next" and "nearest" go by the points' own times,
   and the limit goes by their sources. If the previous point's value was observed too long before the

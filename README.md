@@ -119,16 +119,20 @@ fn main() {
 10 10 20 20 20 20 - 45 50
 ```
 
-- **A dropout** is the time strictly between two neighboring observations, and its width is the
-  difference of their times. An aggregate counts as an observation at its stamp. Gaps and fills don't
-  end a dropout.
+- **A dropout** is the time strictly between two neighboring *ends*, and its width is the difference of
+  their times. The ends are the observations, the aggregates' stamps, and both source times of every fill,
+  even one that's overtaken or too old. So a resampled series can still be bridged, though an observation
+  that left no trace in it doesn't count. A gap or a fill's own timestamp ends nothing.
 - **In one that's wider than `max_width`,** a gap stays missing and a grid time gets missing, even if the
   series has a fill there. `fill` keeps the values that you had, and `max_age` still applies elsewhere.
-- **Before the first observation or after the last,** the width runs from that observation to the time
-  asked for. With no observations, every time is too wide.
+- **Before the first end or after the last,** the width runs from that end to the time asked for. With no
+  ends, every time is too wide.
 - **`:previous` fills the start of a long dropout,** as in the last line above. It never looks ahead, so
-  it can't know when a dropout will end, and goes by the observations up to the time asked for. It gives
-  missing once the last of them is more than `max_width` behind, or if there are none yet.
+  it can't know when a dropout will end. It goes by the points that are stamped up to the time asked for,
+  and only by their ends up to that time. It gives missing once the last of those is more than `max_width`
+  behind, or if there are none yet.
+- **A call with a `max_width` may pay for a sort,** if the fills' first sources or their last sources are
+  out of order, as they can be after a merge.
 - **`max_width` may be 0, or `none`** for no limit, which is the default. A negative one panics, so check
   a number from outside with `MaxWidth.of(n) else fail …`. As with `MaxAge.of`, don't leave out the `else`.
 
@@ -268,9 +272,9 @@ gaps, so its result still holds any fill that you gave it, even one that's too o
 **Dropouts** (proved_dropouts.stet)
 - A `max_width` only ever turns an answer into missing, and never at the time of an observation or an
   aggregate. `fill` still keeps every value that you had.
-- Between two observations, a dropout that's within `max_width` keeps all of its answers. In a wider one,
-  gaps and grid times get missing, except that `:previous` keeps its answers up to `max_width` after
-  the dropout starts.
+- Between two ends, a dropout that's within `max_width` keeps all of its answers. In a wider one, gaps and
+  grid times get missing. `:previous` keeps its answers up to `max_width` after any end whose point is
+  stamped by then, and gives missing further into a dropout.
 
 **Keys** (proved_keyed.stet)
 - One key's points never affect another's readings. Each reading that `join_keyed`, `table` or the keyed
@@ -291,7 +295,8 @@ gaps, so its result still holds any fill that you gave it, even one that's too o
 These count a call's sorts and searches. That the whole call is linear is only tested, and that includes
 copying values, finding overtaken fills and measuring dropouts.
 - If your points and items are in order of time, even with ties, no call uses the package's one sort,
-  `sort_by_time`. A change that called one of std's sorts directly would get past this proof.
+  `sort_by_time`. Under a `max_width`, each key's fills also have to have their first sources in order, and
+  their last. A change that called one of std's sorts directly would get past this proof.
 - Without keys, one `join`, `resample` or `fill` tests at most `points + times` points in each direction,
   where `times` is how many answers it returns. It works out which fills are overtaken at most once.
 - Without keys, `aggregate` tests at most `points + intervals + 1` points to find its intervals, and
@@ -300,8 +305,8 @@ copying values, finding overtaken fills and measuring dropouts.
 ## What's only tested
 - That the rest of the work on sorted input is linear. test/scale.stet times each call on a million
   points, with long runs of gaps, fills, overtaken fills and equal timestamps, with long and short
-  dropouts, and with empty and crowded intervals. Its limit catches quadratic work, but not a
-  factor of log n.
+  dropouts, with sources in and out of order, and with empty and crowded intervals. Its limit catches
+  quadratic work, but not a factor of log n.
 - That keyed calls are linear too. The same script tries from one key to a million, grids that are mostly
   before the keys' first points, and 250,000 columns that share a key. One case isn't quite linear: if a
   table's reading has to pass over n fills or aggregates whose sources are all different and out of its

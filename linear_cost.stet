@@ -1,4 +1,5 @@
 // On sorted input, no call sorts, and the points that it examines are linear in input plus output.
+// Under a width limit, the fills' sources have to be in order too.
 //
 // Each pass of a search calls can_precede, can_follow or is_later, and each point that's gathered
 // for a summary goes through collect_one, so these claims count those calls. They also count calls
@@ -39,7 +40,7 @@ pub fn cost_of_resample(
   max_age: MaxAge?,
   max_width: MaxWidth?,
 ) {
-  claim sort_by_time never called
+  claim if max_width is none or rules.sources_in_order(series.points) { sort_by_time never called }
   claim lookup.can_precede.calls.size <= series.points.size + grid.size
   claim lookup.can_follow.calls.size <= series.points.size + grid.size
   claim if succeeds { overtaken.mark_overtaken.calls.size <= 1 }
@@ -53,7 +54,7 @@ pub fn cost_of_fill(
   max_age: MaxAge?,
   max_width: MaxWidth?,
 ) {
-  claim sort_by_time never called
+  claim if max_width is none or rules.sources_in_order(series.points) { sort_by_time never called }
   claim lookup.can_precede.calls.size <= series.points.size + series.points.size
   claim lookup.can_follow.calls.size <= series.points.size + series.points.size
   claim if succeeds { overtaken.mark_overtaken.calls.size <= 1 }
@@ -87,18 +88,30 @@ pub fn cost_of_keyed_join(
   _ = join_keyed(items, item => item.key, item => item.point.time, series, method, _ => max_age)
 }
 
-pub fn cost_of_other_keyed_calls(
+pub fn cost_of_keyed_fill_and_resample(
   series: KeyedSeries<Int, Int>,
   grid: Grid,
   method: Method<Int>,
   max_age: MaxAge?,
   max_width: MaxWidth?,
+) {
+  spec are_sources_in_order = every key: Int {
+    rules.sources_in_order(keyed_rules.points_of(series.stream, key))
+  }
+
+  claim if max_width is none or are_sources_in_order { sort_by_time never called }
+
+  _ = series.fill(method, _ => max_age, _ => max_width)
+  _ = series.resample(grid, method, _ => max_age, _ => max_width)
+}
+
+pub fn cost_of_other_keyed_calls(
+  series: KeyedSeries<Int, Int>,
+  grid: Grid,
   columns: [Column<Int, Int>],
 ) {
   claim sort_by_time never called
 
-  _ = series.fill(method, _ => max_age, _ => max_width)
-  _ = series.resample(grid, method, _ => max_age, _ => max_width)
   _ = series.aggregate(grid, (_, values, _) => values.size)
   _ = series.table(grid, columns)
 }

@@ -483,6 +483,10 @@ pub proof fn fills_never_change_an_observed_time(
 
   // So does the other, and they're the same ones.
   ties_decide(b.points, time, method, max_age)
+
+  // Neither series has a dropout there.
+  ties_are_never_too_wide(a.points, time, method is :previous)
+  ties_are_never_too_wide(b.points, time, method is :previous)
 }
 
 // Whether one of the points has this value, from the same observations.

@@ -113,8 +113,10 @@ pub proof fn long_dropouts_are_left_empty(
   require any each in series.points { is_trace(each, start) }
   require any each in series.points { is_trace(each, end) }
   require every each in series.points {
-    every time: Int {
-      if start < time < end { not is_trace(each, time) }
+    match each.reading {
+      :observed(_, _) => not (start < each.time < end)
+      :filled(_, sources) => not (start < sources.first < end or start < sources.last < end)
+      :missing => true
     }
   }
 
@@ -129,6 +131,19 @@ pub proof fn long_dropouts_are_left_empty(
     every k, each in limited.points {
       known_end = if method is :previous { each.time } else { end }
       if start < each.time < end and known_end - start > max_width { each == series.points[k] }
+    }
+  }
+
+  prove every time: Int {
+    known_end = if method is :previous { time } else { end }
+    if start < time < end and known_end - start > max_width {
+      rules.is_too_wide(series.points, time, method is :previous, max_width)
+    }
+  } by {
+    found = rules.dropout_start(series.points, time, method is :previous)
+    prove if start < time < end {
+      (if found is some(at) { at <= start } else { method is :previous })
+        and rules.dropout_end(series.points, time) == end
     }
   }
 }

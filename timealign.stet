@@ -58,8 +58,8 @@ pub fn Series.new(take points: List<Point<T>>) -> Series<T> {
 
 // One point for each of the grid's times, which is missing if there's no value within `max_age`,
 // or the time is in a dropout that's wider than `max_width`. A dropout is the time strictly between
-// two neighboring observations. :previous never looks ahead, so it measures one only up to the
-// time.
+// two neighboring observations, counting those that fills came from. :previous never looks ahead,
+// so it measures one only up to the time.
 pub fn Series.resample<T: Owned + Copy>(
   self,
   grid: Grid,

@@ -136,8 +136,56 @@ pub spec fn reading_at<T: Owned + Copy>(
   }
 }
 
-// Whether `time` is in a dropout that's wider than the limit. Looking backward knows of no
-// observation after the time.
+// The last time up to `time` at which the point ends a dropout. An observation or an aggregate ends
+// one at its stamp, and a fill at each of its sources. Looking backward knows of no later point.
+pub spec fn end_by<T: Owned>(point: Point<T>, time: Int, looks_backward: Bool) -> Int? {
+  if looks_backward and point.time > time { return none }
+  match point.reading {
+    :observed(_, _) if point.time <= time => point.time
+    :filled(_, sources) if sources.last <= time => sources.last
+    :filled(_, sources) if sources.first <= time => sources.first
+    else => none
+  }
+}
+
+// The first time after `time` at which the point ends a dropout.
+pub spec fn end_after<T: Owned>(point: Point<T>, time: Int) -> Int? {
+  match point.reading {
+    :observed(_, _) if point.time > time => point.time
+    :filled(_, sources) if sources.first > time => sources.first
+    :filled(_, sources) if sources.last > time => sources.last
+    else => none
+  }
+}
+
+// The latest `end_by` of all the points.
+pub spec fn dropout_start<T: Owned>(points: [Point<T>], time: Int, looks_backward: Bool) -> Int? {
+  claim result is none or any point in points { end_by(point, time, looks_backward) == result }
+  claim every point in points {
+    if end_by(point, time, looks_backward) is some(end) { result is some(start) and start >= end }
+  }
+
+  last = points.last() else return none
+  others = dropout_start(points[..points.size - 1], time, looks_backward)
+  own = end_by(last, time, looks_backward) else return others
+  max(own, others else own)
+}
+
+// The earliest `end_after` of all the points.
+pub spec fn dropout_end<T: Owned>(points: [Point<T>], time: Int) -> Int? {
+  claim result is none or any point in points { end_after(point, time) == result }
+  claim every point in points {
+    if end_after(point, time) is some(end) { result is some(first) and first <= end }
+  }
+
+  last = points.last() else return none
+  others = dropout_end(points[..points.size - 1], time)
+  own = end_after(last, time) else return others
+  min(own, others else own)
+}
+
+// Whether `time` is in a dropout that's wider than the limit. Looking backward knows of no end
+// after the time.
 pub spec fn is_too_wide<T: Owned>(
   points: [Point<T>],
   time: Int,
@@ -146,14 +194,23 @@ pub spec fn is_too_wide<T: Owned>(
 ) -> Bool {
   opaque
 
-  start = points.find_last_where(point => point.reading is :observed(_, _) and point.time <= time)
-  next = points.find_where(point => point.reading is :observed(_, _) and point.time >= time)
-  end = if looks_backward { none } else { next }
-  match (start, end) {
-    (some(i), some(j)) => points[j].time - points[i].time > limit
-    (some(i), none) => time - points[i].time > limit
-    (none, some(j)) => points[j].time - time > limit
+  next = if looks_backward { none } else { dropout_end(points, time) }
+  match (dropout_start(points, time, looks_backward), next) {
+    (some(start), some(end)) => start < time and end - start > limit
+    (some(start), none) => start < time and time - start > limit
+    (none, some(end)) => end - time > limit
     (none, none) => true
+  }
+}
+
+// Whether the fills' first sources are in order, and their last sources are too.
+pub spec fn sources_in_order<T: Owned>(points: [Point<T>]) -> Bool {
+  every j in 0..points.size {
+    every i in 0..j {
+      if points[i].reading is :filled(_, a) and points[j].reading is :filled(_, b) {
+        a.first <= b.first and a.last <= b.last
+      }
+    }
   }
 }
 

@@ -40,6 +40,14 @@ proof fn ties_decide(points: [Point<Int>], time: Int, method: Method<Int>, max_a
     == points.find_where(each => is_tie(each, time) and rules.is_within(each.reading, time, limit))
 }
 
+proof fn ties_are_never_too_wide(points: [Point<Int>], time: Int, looks_backward: Bool) {
+  require stamped_at(points, time).size > 0
+  claim every limit: Int { not rules.is_too_wide(points, time, looks_backward, limit) }
+
+  prove any each in points { is_tie(each, time) }
+  prove rules.dropout_start(points, time, looks_backward) == time
+}
+
 spec fn is_tie(point: Point<Int>, time: Int) -> Bool {
   point.time == time and point.reading is :observed(_, _)
 }

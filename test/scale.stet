@@ -1,6 +1,6 @@
 // Runs every call on a million points, or as many as its argument says, and prints the times. Each
 // input has a shape that would make some repeated search, copy or scan take many minutes.
-import timealign { Grid, MaxAge, Method, Point, Series, gap, join, linear, observed }
+import timealign { Grid, MaxAge, Method, Point, Series, Sources, gap, join, linear, observed }
 import ./support/keyed_jobs
 import ./support/timing { measure, methods }
 
@@ -144,6 +144,27 @@ fn dropouts(size: Size) {
   }
 }
 
+// Only fills, whose sources are in order or reversed. Either way, there's a source at every time.
+fn dropouts_between_sources(size: Size) {
+  last = size - 1
+  grid = Grid.new(0, last, step: 1)
+  for is_reversed in [false, true] {
+    fills = series_by(size, k => {
+      source = if is_reversed { last - k } else { k }
+      Point { time: k, reading: :filled(1.0, Sources { first: source, last: source }) }
+    })
+
+    shape = if is_reversed { "reversed" } else { "ordered" }
+    for (name, method) in methods() {
+      // Previous and next can't use the half of the fills that came from the other side.
+      left = if is_reversed and method is :previous | :next { size - size / 2 } else { size }
+      measure("resample between {shape} sources, {name}", size, left, () => {
+        values_in(fills.resample(grid, method, max_age: none, max_width: size))
+      })
+    }
+  }
+}
+
 // `expected` is how many observations the grid covers.
 fn measure_aggregate(shape: Str, size: Int, series: Series<F64>, grid: Grid, expected: Int) {
   measure("aggregate, {shape}", size, expected, () => {
@@ -210,6 +231,7 @@ fn main() {
     equal_times(size)
     overtaken_fills(size)
     dropouts(size)
+    dropouts_between_sources(size)
     intervals(size)
     unsorted(size)
     keyed_jobs.run(size)

@@ -52,7 +52,7 @@ test "beyond the observations, the width runs to the time asked for" {
     == [:missing, carried(10, 0)]
 }
 
-test "gaps and fills don't end a dropout, and filling keeps a fill that's in one" {
+test "a gap or a fill's own time doesn't end a dropout, and filling keeps a fill that's in one" {
   known = thermometer().points + [gap(15), point(20, carried(20, 10))]
   series = Series.new(known + [gap(10)])
   expect series.fill(:nearest, max_age: none, max_width: each(15, 0))
@@ -111,15 +111,18 @@ test "previous doesn't reveal how long a dropout will last" {
 }
 
 test "previous doesn't reveal that a first observation is coming" {
-  series = Series.new([point(5, carried(1, 4)), observed(7, 2)])
-  expect resampled_at(series, 6, :previous, 15) == :missing
-  expect resampled_at(series, 6, :nearest, 15) == carried(1, 4)
+  so_far = Series.new([point(5, carried(1, 4))])
+  for series in [so_far, Series.new(so_far.points + [observed(7, 2)])] {
+    expect resampled_at(series, 6, :previous, 2) == carried(1, 4)
+    expect resampled_at(series, 6, :previous, 1) == :missing
+    expect resampled_at(series, 6, :nearest, 15) == carried(1, 4)
+  }
 }
 
-test "with no observations, every time is too wide for any limit" {
+test "with no observations, the fills' sources are all that a width limit goes by" {
   fills = Series.new([point(5, carried(1, 5))])
   for method in all_methods() {
-    expect resampled_at(fills, 5, method, Int.max_value()) == :missing
+    expect resampled_at(fills, 5, method, each(0, Int.max_value())) == carried(1, 5)
     expect resampled_at(fills, 5, method, none) == carried(1, 5)
     expect resampled_at(series_of([]), 5, method, 0) == :missing
   }
