@@ -1,5 +1,5 @@
 import timealign { KeyedSeries, MaxAge, Method, Reading, join_keyed }
-import ./helpers { Symbols, all_methods, carried, quotes }
+import ./helpers { Symbols, all_methods, carried, quote, quotes }
 import ./keyed_model { Limits, Log, Sensor, alone, keyed_points, limit_of }
 import ./model { Tick, reading_at }
 
@@ -45,6 +45,33 @@ test "a limit is asked for once, and only for a known key that has an item" {
   })
 
   expect asked == ["X"]
+}
+
+// Each order is placed 10 after the one before, by a clock that starts at 0.
+fn prices_by_a_running_clock(symbols: [Text]) -> List<Reading<Int>> {
+  series = Symbols.new([quote("X", 0, 1), quote("Y", 0, 50), quote("Y", 25, 99)])
+  var clock = 0
+  rows = join_keyed(
+    symbols,
+    symbol => symbol,
+    _ => {
+      clock += 10
+      clock
+    },
+    series,
+    :previous,
+    _ => none,
+  )
+  rows.map(row => row.reading)
+}
+
+test "a running clock doesn't give an order a later quote" {
+  expect prices_by_a_running_clock(["X", "Y", "X"])
+    == [carried(1, 0), carried(50, 0), carried(1, 0)]
+}
+
+test "a running clock counts the orders whose keys are unknown" {
+  expect prices_by_a_running_clock(["W", "W", "Y"]) == [:missing, :missing, carried(99, 25)]
 }
 
 test "every item that's joined to an empty keyed series gets missing" {
