@@ -1,5 +1,6 @@
 import timealign { Series, gap, join, observed }
-import ./helpers { at, between, carried, point, series_of }
+import ./helpers { all_methods, at, between, carried, point, series_of }
+import ./model { Entry, Tick, points_of }
 
 data Order { id: Text, placed: Int }
 
@@ -93,4 +94,22 @@ test "nearest compares distances that don't fit in an Int" {
   series = series_of([(Int.min_value(), 1), (Int.max_value(), 2)])
   expect at(series, -1, :nearest, none).value() == 1
   expect at(series, 0, :nearest, none).value() == 2
+}
+
+test "a join asks for each item's time once, in order" (entries: List<Entry>, times: List<Tick>) {
+  positions = List.filled_by(times.size, k => k)
+  for method in all_methods() {
+    var asked = List<Int>()
+    _ = join(
+      positions,
+      k => {
+        asked.push(k)
+        times[k]
+      },
+      Series.new(points_of(entries)),
+      method,
+      none,
+    )
+    expect asked == positions
+  }
 }

@@ -103,3 +103,33 @@ test "a keyed join agrees with the model of each key alone" (
     )
   }
 }
+
+test "a keyed join asks for each item's key and time once, in order" (
+  log: Log,
+  items: List<(Sensor, Tick)>,
+) {
+  points = keyed_points(log)
+  positions = List.filled_by(items.size, k => k)
+  for method in all_methods() {
+    // Each function gives the next item's answer, whichever item it's asked about.
+    var keys_asked = List<Int>(), times_asked = List<Int>()
+    joined = join_keyed(
+      positions,
+      k => {
+        keys_asked.push(k)
+        Int(items[keys_asked.size - 1].0)
+      },
+      k => {
+        times_asked.push(k)
+        items[times_asked.size - 1].1
+      },
+      KeyedSeries.new(points),
+      method,
+      _ => none,
+    )
+
+    expect keys_asked == positions and times_asked == positions
+    expect joined.map(row => row.reading)
+      == items.map(((key, time)) => reading_at(alone(points, key), time, method, none))
+  }
+}
