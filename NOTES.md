@@ -31,6 +31,8 @@ None.
 12. Programs that give no width limit run unchanged, with the same answers and speed.
 13. Previous fills the start of a long dropout, since it mustn't look ahead to see where that ends. It
     measures only up to the time asked for, and there's no backward method that empties the whole dropout.
+14. A join asks for each item's time exactly once, in the items' order, even if its key is unknown. A keyed
+    join asks for the items' keys in the same way.
 
 ## Other rules that a user would notice
 - An aggregate is as old as its newest observation.
@@ -54,6 +56,7 @@ None.
   more than 2^56 times, or if it would end after the largest Int. Results are held in memory, so check
   `grid.size` if the bounds come from outside.
 - A key's first point may be a gap or a fill. Resampling by previous and aggregating start there too.
+- A keyed join asks for all of the items' keys before any of their times.
 - A keyed call asks for each of a key's limits at most once, and only if the key is in the series and has
   an answer to give.
 - A keyed aggregate summarizes one key at a time, in the order of the keys, and stops at the first

@@ -72,6 +72,7 @@ interpolation. `at` is the point's own time, or for an aggregate that of its new
   leave out the `else`: `MaxAge.of(-1)` is `none`, which means no limit.
 - **Unsorted input** is accepted, at the cost of a sort. Points with equal times are all kept, in the
   order given, and an aggregate counts each of them.
+- **`time_of` is called once for each item,** in your order, so it may keep a running clock.
 - **Calls can be chained.** A fill keeps its sources, so it never gets fresher. `:previous` passes over
   a fill that came from after the time asked for, and `:next` over one that came from before it.
   `aggregate` leaves fills out. Keep every call of a backtest backward: after one that looks ahead,
@@ -208,6 +209,7 @@ X: no fresh quote
 | `log.aggregate(grid, (key, values, times) => …)` | The same, with a summary of each key's intervals. |
 | `log.table(grid, columns)` | A row for each grid time, with its `time`, and in `readings` one for each `Column { key, method, max_age }`, in your order. An unknown key gives missing. |
 
+- **`join_keyed` calls `key_of` and `time_of` once for each item,** in your order, even if the key is unknown.
 - **`max_age` is a function of the key** in `join_keyed`, `fill` and `resample`. Write `_ => 500` for
   one limit, `_ => none` for none, or `key => limits[key]` for a `Map` of `MaxAge?` that has every key
   of the series. `limits.get(key)` would give no limit to a key that you left out.
@@ -313,6 +315,8 @@ copying values, finding overtaken fills and measuring dropouts.
   reach, that takes about 2 log n steps.
 - That later points in an unsorted list don't change the earlier part of a keyed series' stream. The
   proof that keyed calls ignore the future starts from the stream.
+- That a join asks for each item's time, and its key, once and in order. The proofs of a join's answers
+  are for functions that depend only on the item.
 - That a call holds at most a few copies of a value for each time that it returns it.
 - That a program can add the package and be released, even if it says `must not panic`, or its values
   hold a Map (test/backtest.sh, slow/importer.sh and slow/keyed_importer.sh).

@@ -85,7 +85,8 @@ pub fn KeyedSeries.series(self, key: K) -> Series<T> {
 
 // Pairs each item with what its own key's series has for its time, or with :missing if the key is
 // unknown. `max_age` gives each key's limit, so `_ => 500` is one for them all. The items may be in
-// any order, and the result is in the same one.
+// any order, and the result is in the same one. `key_of` and `time_of` are each called once for
+// each item, in that order too.
 pub fn join_keyed<Item: Owned + Copy, K: Key + Owned + Copy, T: Owned + Copy>(
   items: [Item],
   key_of: fn(Item) -> K,
@@ -139,6 +140,10 @@ fn join_bridged<Item: Owned + Copy, K: Key + Owned + Copy, T: Owned + Copy>(
 
   var joined = items.map(item => Joined<Item, T> { item, reading: :missing })
   groups = positions_by_key(items, key_of)
+
+  // `time_of` may keep a running clock, so it's asked in the items' order, and not key by key.
+  item_times = List.filled_by(items.size, k => time_of(items[k]))
+  prove item_times.size == items.size
   for key, places in groups {
     // The items of the keys that are done have their answers, and the others have none yet.
     invariant joined.size == items.size
@@ -164,7 +169,7 @@ fn join_bridged<Item: Owned + Copy, K: Key + Owned + Copy, T: Owned + Copy>(
 
     own = series.by_key.get(key) else continue
     prove every k in places { k < items.size }
-    times = places.map(k => time_of(items[k]))
+    times = places.map(k => item_times[k])
     found = lookup.points_at_any(own, times, method, max_age(key), max_width(key))
     spec before = joined
     spec answers = found

@@ -157,7 +157,8 @@ pub fn Series.aggregate<T: Owned + Copy, R: Owned, E>(
 pub data Joined<Item: Owned, T: Owned> { item: Item, reading: Reading<T> }
 
 // Pairs each item with the series' value for its time, or with :missing if there's none within
-// `max_age`. The items may be in any order, and the result is in the same one.
+// `max_age`. The items may be in any order, and the result is in the same one. `time_of` is called
+// once for each item, in that order too.
 pub fn join<Item: Owned + Copy, T: Owned + Copy>(
   items: [Item],
   time_of: fn(Item) -> Int,
