@@ -363,10 +363,9 @@ pub proof fn closest_value_is_used(
   }
 }
 
-spec fn has_no_aggregates(points: [Point<Int>]) -> Bool {
-  every each in points {
-    if each.reading is :observed(_, at) { at == each.time }
-  }
+// Whether the point was observed at its own time, which an aggregate usually wasn't.
+spec fn is_observation(point: Point<Int>) -> Bool {
+  point.reading is :observed(_, at) and at == point.time
 }
 
 // A value doesn't come from the far side of any observation. There's only no value if the method
@@ -379,7 +378,7 @@ spec fn hides_nothing(
   max_age: MaxAge?,
 ) -> Bool {
   every each in points {
-    if each.reading is :observed(_, _) {
+    if is_observation(each) {
       if reading.sources() is some(sources) {
         (each.time > time or sources.first >= each.time)
           and (each.time < time or sources.last <= each.time)
@@ -391,16 +390,14 @@ spec fn hides_nothing(
   }
 }
 
-// The series may hold any fills, however they got there.
-pub proof fn fills_never_hide_an_observation(
+// The series may hold any fills and aggregates, however they got there.
+pub proof fn nothing_hides_an_observation(
   series: Series<Int>,
   method: Method<Int>,
   max_age: MaxAge?,
   times: [Int],
   grid: Grid,
 ) {
-  require has_no_aggregates(series.points)
-
   claim every row in join(times, each => each, series, method, max_age) {
     hides_nothing(row.reading, row.item, series.points, method, max_age)
   }

@@ -39,10 +39,14 @@ fn known_of(points: [Point<Int>]) -> List<Known> {
   known.filter(each => not known.any(other => overtakes(other, each))).sorted_by(each => each.time)
 }
 
-fn overtakes(other: Known, fill: Known) -> Bool {
-  if not other.is_observed or fill.is_observed { return false }
-  if other.time < fill.time { return other.last > fill.first }
-  if other.time > fill.time { return other.time < fill.last }
+fn overtakes(other: Known, known: Known) -> Bool {
+  if not other.is_observed { return false }
+  if known.is_observed {
+    return other.last == other.time and known.last < other.time <= known.time
+  }
+
+  if other.time < known.time { return other.last > known.first }
+  if other.time > known.time { return other.time < known.last }
   true
 }
 

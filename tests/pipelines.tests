@@ -93,16 +93,15 @@ test "no chain's fills hide an observation that's within the limit" (
   }
 }
 
-test "no chain's fills hide readings that are merged in afterward" (
+test "no chain's fills or aggregates hide readings that are merged in afterward" (
   samples: List<Sample>,
   steps: Steps,
   late: List<Sample>,
 ) {
-  filling = steps.filter(step => step is not :keep_last(_, _))
   merged =
-    Series.new(run(clock_readings(samples), filling, all_methods()).points + clock_readings(late))
+    Series.new(run(clock_readings(samples), steps, all_methods()).points + clock_readings(late))
   for each in merged.points {
-    if each.reading is not :observed(_, _) { continue }
+    if each.reading != :observed(each.time, each.time) { continue }
     for time in each.time..=22 {
       expect at(merged, time, :previous, none).value() is some(value) and value >= each.time
     }
