@@ -20,15 +20,16 @@ None.
    they're mixed, and however long the dropouts are. The owner accepts two exceptions. A call with a
    width limit may sort the fills' first or last sources, if they're out of order. And a table's reading
    that has to pass over n fills or aggregates, whose sources are all different and out of its reach,
-   takes about 2 log n steps. Observations, gaps and overtaken fills never add to n.
+   takes about 2 log n steps. Observations, gaps and overtaken points never add to n.
 8. Fills never change what I get at an observation's own time.
-9. In a series without aggregates, previous never gives me a value from before the latest observation
-   at or before my time, and next never gives me one from after the first observation at or after it.
+9. Previous never gives me a value from before the latest observation at or before my time, and next never
+   gives me one from after the first observation at or after it, even in a series with aggregates. Here an
+   observation is any point that was observed at its own time.
 10. One key's points never affect another key's readings. Each reading is exactly what its key's series
     would give alone.
 11. A width limit only ever turns an answer into missing. It never does so at an observation's own time,
     and filling still keeps every value that I had.
-12. Programs that give no width limit run unchanged, with the same answers and speed.
+12. Width limits change neither the answers nor the speed of programs that give none.
 13. Previous fills the start of a long dropout, since it mustn't look ahead to see where that ends. It
     measures only up to the time asked for, and there's no backward method that empties the whole dropout.
 14. A join asks for each item's time exactly once, in the items' order, even if its key is unknown. A keyed

@@ -87,7 +87,11 @@ interpolation. `at` is the point's own time, or for an aggregate that of its new
   - is stamped after the fill, and before the fill's last source.
 
   The fill stays in `.points` with its value and sources, and `fill` leaves it alone.
+- **A late reading overtakes an aggregate too,** if it's later than the aggregate's newest observation, and
+  at or before its stamp. Only a point that was observed at its own time can do that. Lookups pass over
+  the aggregate, but it stays in `.points`, and still ends a dropout, overtakes fills and counts in `aggregate`.
 - **Merging two filled series can still hide the fresher fill,** since one fill never overtakes another.
+  The same goes for two aggregates that were observed before their stamps.
 - **Values are copied** into results, so wrap large ones in `Frozen.of`.
 
 A call on ten million sorted floats takes about half a second. One that meets a fill goes over the whole
@@ -256,12 +260,12 @@ gaps, so its result still holds any fill that you gave it, even one that's too o
 - A value's sources are within `max_age`, and are ones that the input had. It's marked observed only if
   the input has that observation or aggregate at that time. An aggregate's only source is its newest
   observation, so its others may be older than the limit.
-- If the closest value on the side that you asked for is an observation or an aggregate, with no tie, and
-  it's within `max_age`, you get it, unless a `max_width` rules it out. For `:interpolate`, that's only
-  a value at that very time.
-- Fills and gaps never change the answer at an observation's own time. That leaves out an aggregate
-  that's stamped after its newest observation.
-- In a series without aggregates, fills never hide an observation. No value comes from before the latest
+- If the closest value on the side that you asked for is an observation, or an aggregate that isn't
+  overtaken, with no tie, and it's within `max_age`, you get it, unless a `max_width` rules it out. For
+  `:interpolate`, that's only a value at that very time.
+- Fills, gaps and aggregates never change the answer at an observation's own time. Here and in the next
+  line, an observation is any point that was observed at its own time.
+- Fills and aggregates never hide an observation. No value comes from before the latest
   observation at or before the time, or from after the first one at or after it. And without a
   `max_width`, `:previous`, `:next` and `:nearest` give a value whenever the side that you asked for has an
   observation within `max_age`.
@@ -295,18 +299,18 @@ gaps, so its result still holds any fill that you gave it, even one that's too o
 **Part of the linear cost** (linear_cost.stet)
 
 These count a call's sorts and searches. That the whole call is linear is only tested, and that includes
-copying values, finding overtaken fills and measuring dropouts.
+copying values, finding overtaken points and measuring dropouts.
 - If your points and items are in order of time, even with ties, no call uses the package's one sort,
   `sort_by_time`. Under a `max_width`, each key's fills also have to have their first sources in order, and
   their last. A change that called one of std's sorts directly would get past this proof.
 - Without keys, one `join`, `resample` or `fill` tests at most `points + times` points in each direction,
-  where `times` is how many answers it returns. It works out which fills are overtaken at most once.
+  where `times` is how many answers it returns. It works out which points are overtaken at most once.
 - Without keys, `aggregate` tests at most `points + intervals + 1` points to find its intervals, and
   gathers at most `points`.
 
 ## What's only tested
 - That the rest of the work on sorted input is linear. test/scale.stet times each call on a million
-  points, with long runs of gaps, fills, overtaken fills and equal timestamps, with long and short
+  points, with long runs of gaps, fills, overtaken points and equal timestamps, with long and short
   dropouts, with sources in and out of order, and with empty and crowded intervals. Its limit catches
   quadratic work, but not a factor of log n.
 - That keyed calls are linear too. The same script tries from one key to a million, grids that are mostly

@@ -304,7 +304,7 @@ spec fn is_in_sight(point: Point<Int>, time: Int, method: Method<Int>) -> Bool {
 }
 
 // If an observation or an aggregate is closer to `time` than any other value in sight, and isn't
-// too old, the reading has its value.
+// too old, the reading has its value. An aggregate gives way to a later reading, up to its stamp.
 spec fn skips_nothing(
   reading: Reading<Int>,
   time: Int,
@@ -321,7 +321,8 @@ spec fn skips_nothing(
 
     if is_closest and each.reading is :observed(value, at) {
       is_too_old = max_age is some(limit) and (time - at).abs() > limit
-      is_too_old or reading.value() == value
+      gives_way = any other in points { is_observation(other) and at < other.time <= each.time }
+      is_too_old or gives_way or reading.value() == value
     }
   }
 }
@@ -427,14 +428,14 @@ pub proof fn nothing_hides_an_observation(
   }
 }
 
-// The observations and aggregates that are stamped at `time`, in order.
-spec fn stamped_at(points: [Point<Int>], time: Int) -> [Point<Int>] {
-  points.filter(point => point.time == time and point.reading is :observed(_, _))
+// The observations that were made at `time`, in order.
+spec fn made_at(points: [Point<Int>], time: Int) -> [Point<Int>] {
+  points.filter(point => point.time == time and is_observation(point))
 }
 
-// Something was observed at `time`, and the two series have the same observations and aggregates
-// there. They may have any fills and gaps, in any order, and give the same answer for that time.
-pub proof fn fills_never_change_an_observed_time(
+// Something was observed at `time`, and the two series have the same observations there. They may
+// have any fills, aggregates and gaps, in any order, and give the same answer for that time.
+pub proof fn only_observations_decide_their_time(
   a: Series<Int>,
   b: Series<Int>,
   time: Int,
@@ -444,8 +445,8 @@ pub proof fn fills_never_change_an_observed_time(
   times: [Int],
   grid: Grid,
 ) {
-  require any each in stamped_at(a.points, time) { each.reading is :observed(_, at) and at == time }
-  require stamped_at(a.points, time) == stamped_at(b.points, time)
+  require made_at(a.points, time).size > 0
+  require made_at(a.points, time) == made_at(b.points, time)
 
   claim if joined(times, a, method, max_age) returns left {
     if joined(times, b, method, max_age) returns right {
@@ -475,7 +476,7 @@ pub proof fn fills_never_change_an_observed_time(
     }
   }
 
-  // One answer depends only on the observations and aggregates at that time.
+  // One answer depends only on the observations at that time.
   ties_decide(a.points, time, method, max_age)
 
   // So does the other, and they're the same ones.

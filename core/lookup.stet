@@ -180,8 +180,8 @@ fn limit_of(max_age: MaxAge?) -> i128 {
 }
 
 // For each time, the position of the last point at or before it that has a value, or none if that
-// value is too old. It passes over fills that are overtaken, or came from more than `reach` after
-// the time.
+// value is too old. It passes over points that are overtaken, and fills that came from more than
+// `reach` after the time.
 fn find_before<T: Owned>(
   edit candidates: Candidates<T>,
   times: [Int],
@@ -226,7 +226,7 @@ fn find_before<T: Owned>(
 }
 
 // The mirror image of find_before, except that it also meets aggregates whose observations came
-// before the time. It only passes over those that are too old.
+// before the time. It only passes over those that are too old or overtaken.
 fn find_after<T: Owned>(
   edit candidates: Candidates<T>,
   times: [Int],

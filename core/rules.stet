@@ -31,13 +31,17 @@ pub spec fn is_within<T: Owned>(reading: Reading<T>, time: Int, limit: Int) -> B
   comes_since(reading, time - limit) and comes_by(reading, time + limit)
 }
 
-// Whether `other` is an observation or an aggregate, and `fill` is a fill that it overtakes.
-pub spec fn overtakes<T: Owned>(other: Point<T>, fill: Point<T>) -> Bool {
+// Whether `other` overtakes the point. An observation or an aggregate can overtake a fill, but only
+// a point that was observed at its own time can overtake an aggregate.
+pub spec fn overtakes<T: Owned>(other: Point<T>, point: Point<T>) -> Bool {
   :observed(_, at) = other.reading else return false
-  :filled(_, sources) = fill.reading else return false
-  other.time == fill.time
-    or (other.time < fill.time and at > sources.first)
-    or (fill.time < other.time < sources.last)
+  match point.reading {
+    :observed(_, newest) => at == other.time and newest < at <= point.time
+    :filled(_, sources) => other.time == point.time
+      or (other.time < point.time and at > sources.first)
+      or (point.time < other.time < sources.last)
+    :missing => false
+  }
 }
 
 pub spec fn is_overtaken<T: Owned>(points: [Point<T>], point: Point<T>) -> Bool {

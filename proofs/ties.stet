@@ -1,32 +1,20 @@
-// Shows that a lookup at an observation's own time only sees what's stamped there and isn't a fill.
+// Shows that a lookup at an observation's own time only sees the observations that were made then.
 part of proved
 
-// The answer for a time, from the observations and aggregates that are stamped at it.
-spec fn winner(ties: [Point<Int>], time: Int, method: Method<Int>, limit: Int) -> Reading<Int> {
-  last = ties.last() else return :missing
-  if method is not :next and rules.is_within(last.reading, time, limit) { return last.reading }
-  if method is :previous { return :missing }
-  at = ties.find_where(each => rules.is_within(each.reading, time, limit)) else return :missing
-  ties[at].reading
-}
-
 proof fn ties_decide(points: [Point<Int>], time: Int, method: Method<Int>, max_age: MaxAge?) {
-  require rules.in_order(points)
-  require any each in stamped_at(points, time) { each.reading is :observed(_, at) and at == time }
+  require rules.in_order(points), made_at(points, time).size > 0
 
-  spec limit = max_age else (1 << 64)
+  spec ties = made_at(points, time)
   claim rules.reading_at(points, time, method, max_age)
-    == winner(stamped_at(points, time), time, method, limit)
+    == ties[if method is :next { 0 } else { ties.size - 1 }].reading
 
+  limit = max_age else (1 << 64)
   last_tie_is_kept(points, time)
-  first_fresh_tie_is_kept(points, time, limit)
-  prove any each in points {
-    each.time == time and each.reading is :observed(_, at) and at == time
-  }
-
+  first_tie_is_kept(points, time)
+  prove any each in points { is_tie(each, time) }
   prove every each in points {
-    if each.time == time {
-      rules.is_overtaken(points, each) == (each.reading is :filled(_, _))
+    if each.time == time and each.reading is not :missing {
+      rules.is_overtaken(points, each) == not is_observation(each)
     }
   }
 
@@ -35,13 +23,13 @@ proof fn ties_decide(points: [Point<Int>], time: Int, method: Method<Int>, max_a
   prove points.find_last_where(each => rules.precedes(points, each, time, limit))
     == points.find_last_where(each => is_tie(each, time))
   prove points.find_where(each => rules.follows(points, each, time, 0, limit))
-    == points.find_where(each => is_tie(each, time) and rules.is_within(each.reading, time, limit))
+    == points.find_where(each => is_tie(each, time))
   prove points.find_where(each => rules.follows(points, each, time, limit, limit))
-    == points.find_where(each => is_tie(each, time) and rules.is_within(each.reading, time, limit))
+    == points.find_where(each => is_tie(each, time))
 }
 
 proof fn ties_are_never_too_wide(points: [Point<Int>], time: Int, looks_backward: Bool) {
-  require stamped_at(points, time).size > 0
+  require made_at(points, time).size > 0
   claim every limit: Int { not rules.is_too_wide(points, time, looks_backward, limit) }
 
   prove any each in points { is_tie(each, time) }
@@ -49,29 +37,23 @@ proof fn ties_are_never_too_wide(points: [Point<Int>], time: Int, looks_backward
 }
 
 spec fn is_tie(point: Point<Int>, time: Int) -> Bool {
-  point.time == time and point.reading is :observed(_, _)
+  point.time == time and is_observation(point)
 }
 
 proof fn last_tie_is_kept(points: [Point<Int>], time: Int) {
   claim if points.find_last_where(each => is_tie(each, time)) is some(at) {
-    stamped_at(points, time).last() == points[at]
+    made_at(points, time).last() == points[at]
   }
 
   if points.size > 0 { last_tie_is_kept(points[..points.size - 1], time) }
 }
 
-proof fn first_fresh_tie_is_kept(points: [Point<Int>], time: Int, limit: Int) {
-  spec ties = stamped_at(points, time)
-  spec first = ties.find_where(each => rules.is_within(each.reading, time, limit))
-  claim if points.find_where(
-    each => is_tie(each, time) and rules.is_within(each.reading, time, limit)
-  ) is some(at) {
-    first is some(k) and ties[k] == points[at]
+proof fn first_tie_is_kept(points: [Point<Int>], time: Int) {
+  claim if points.find_where(each => is_tie(each, time)) is some(at) {
+    made_at(points, time).first() == points[at]
   } else {
-    first is none
+    made_at(points, time).size == 0
   }
 
-  if points.size > 0 {
-    first_fresh_tie_is_kept(points[..points.size - 1], time, limit)
-  }
+  if points.size > 0 { first_tie_is_kept(points[..points.size - 1], time) }
 }

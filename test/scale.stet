@@ -116,6 +116,25 @@ fn overtaken_fills(size: Size) {
   }
 }
 
+// A long run of aggregates that were all observed before the first point, which overtakes them.
+fn overtaken_aggregates(size: Size) {
+  times = List.filled_by(size, k => k)
+  series = series_by(size, k => {
+    if k == 0 or k == size - 1 {
+      observed(k, 1.0)
+    } else {
+      Point { time: k, reading: :observed(2.0, -1) }
+    }
+  })
+
+  for (name, method) in methods() {
+    measure("join, overtaken aggregates, {name}", size, size, () => {
+      join(times, time => time, series, method, max_age: none)
+        .count(row => row.reading.value() == 1.0)
+    })
+  }
+}
+
 // One long dropout that's full of gaps or of fills, and then many short ones.
 fn dropouts(size: Size) {
   width = size - 1
@@ -230,6 +249,7 @@ fn main() {
     distinct_times(size)
     equal_times(size)
     overtaken_fills(size)
+    overtaken_aggregates(size)
     dropouts(size)
     dropouts_between_sources(size)
     intervals(size)

@@ -138,8 +138,14 @@ fn shared_key(size: Size) {
 
 type Shape = observations | gaps | overtaken_fills | far_fills | old_aggregates
 
-// The points at -`end` and `end` are observations, which every limit of `end` or more reaches.
+// The points at -`end` and `end` have values, which every limit of `end` or more reaches.
 fn point_of(shape: Shape, time: Int, end: Int) -> Point<F64> {
+  // An observation at -`end` would overtake the old aggregates, so there it's an aggregate's
+  // newest.
+  if shape is :old_aggregates and time <= 1 - end {
+    return Point { time: 1 - end, reading: :observed(1.0, -end) }
+  }
+
   if time.abs() == end { return observed(time, 1.0) }
   reading: Reading<F64> = match shape {
     :observations => :observed(1.0, time)
