@@ -1,6 +1,9 @@
 // Runs every call on a million points, or as many as its argument says, and prints the times. Each
 // input has a shape that would make some repeated search, copy or scan take many minutes.
-import timealign { Grid, MaxAge, Method, Point, Series, Sources, gap, join, linear, observed }
+import timealign {
+  Grid, KeyedSeries, MaxAge, Method, Point, Series, Sources, gap, join, join_keyed, keyed, linear,
+  observed,
+}
 import ./support/keyed_jobs
 import ./support/timing { measure, methods }
 
@@ -223,6 +226,30 @@ fn intervals(size: Size) {
   measure_aggregate("intervals that hold only fills", size, carried, grid, expected: 2)
 }
 
+// A backtest that joins each order by itself, 3 after every tenth observation.
+fn single_joins(size: Size) {
+  series = series_by(size, k => observed(10 * k, F64(k)))
+  log = KeyedSeries<Int, F64>.new(series.points.map(each => keyed(0, each)))
+  orders = List.filled_by(size / 10, k => k)
+  for (name, method) in methods() {
+    offset = match method {
+      :previous | :nearest => 0.0
+      :next => 1.0
+      :interpolate(_) => 0.3
+    }
+
+    measure("single joins, {name}", orders.size, orders.size, () => orders.count(k => {
+      rows = join([100 * k + 3], time => time, series, method, max_age: none)
+      rows[0].reading.value() == F64(10 * k) + offset
+    }))
+
+    measure("single keyed joins, {name}", orders.size, orders.size, () => orders.count(k => {
+      rows = join_keyed([100 * k + 3], _ => 0, time => time, log, method, _ => none)
+      rows[0].reading.value() == F64(10 * k) + offset
+    }))
+  }
+}
+
 fn unsorted(size: Size) {
   shuffled = List.filled_by(size, k => k * 7919 % size)
   dense = series_by(size, k => observed(k, F64(k)))
@@ -253,6 +280,7 @@ fn main() {
     dropouts(size)
     dropouts_between_sources(size)
     intervals(size)
+    single_joins(size)
     unsorted(size)
     keyed_jobs.run(size)
   }
