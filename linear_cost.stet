@@ -33,6 +33,16 @@ pub fn cost_of_join(times: [Int], series: Series<Int>, method: Method<Int>, max_
   _ = join(times, time => time, series, method, max_age)
 }
 
+// Among observations, a join of one item goes straight to its neighbors, however many there are.
+pub fn cost_of_one_item(time: Int, series: Series<Int>, method: Method<Int>, max_age: MaxAge?) {
+  spec applies = rules.are_observations(series.points)
+  claim if applies { lookup.can_precede.calls.size <= 1 }
+  claim if applies { lookup.can_follow.calls.size <= 1 }
+  claim if applies { overtaken.mark_overtaken never called }
+
+  _ = join([time], each => each, series, method, max_age)
+}
+
 pub fn cost_of_resample(
   series: Series<Int>,
   grid: Grid,

@@ -9,6 +9,11 @@ pub spec fn in_order<T: Owned>(points: [Point<T>]) -> Bool {
   }
 }
 
+// Whether each point was observed at its own time.
+pub spec fn are_observations<T: Owned>(points: [Point<T>]) -> Bool {
+  every point in points { point.reading is :observed(_, at) and at == point.time }
+}
+
 // Whether there's a value, and all that it came from was observed at or after `earliest`.
 pub spec fn comes_since<T: Owned>(reading: Reading<T>, earliest: Int) -> Bool {
   match reading {

@@ -250,6 +250,29 @@ fn single_joins(size: Size) {
   }
 }
 
+// Wherever the item is, even beyond the series or among equal times, its join mustn't walk there.
+fn single_joins_anywhere(size: Size) {
+  series = series_by(size, k => observed(if k < size / 2 { 0 } else { 10 }, 1.0))
+  log = KeyedSeries<Int, F64>.new(series.points.map(each => keyed(0, each)) + [keyed(1, gap(5))])
+  places = [-5, 0, 5, 10, 15]
+  rounds = size / 50
+  times = List.filled_by(rounds * places.size, k => places[k % places.size])
+  for (name, method) in methods() {
+    measure("single joins anywhere, {name}", times.size, 2 * rounds, () => {
+      times.sum(time => values_joined([time], series, method, max_age: 1))
+    })
+
+    measure(
+      "single keyed joins anywhere, {name}",
+      times.size,
+      2 * rounds,
+      () => times.count(time => {
+        join_keyed([time], _ => 0, each => each, log, method, _ => 1)[0].reading is not :missing
+      }),
+    )
+  }
+}
+
 fn unsorted(size: Size) {
   shuffled = List.filled_by(size, k => k * 7919 % size)
   dense = series_by(size, k => observed(k, F64(k)))
@@ -281,6 +304,7 @@ fn main() {
     dropouts_between_sources(size)
     intervals(size)
     single_joins(size)
+    single_joins_anywhere(size)
     unsorted(size)
     keyed_jobs.run(size)
   }
