@@ -34,6 +34,8 @@ None.
     measures only up to the time asked for, and there's no backward method that empties the whole dropout.
 14. A join asks for each item's time exactly once, in the items' order, even if its key is unknown. A keyed
     join asks for the items' keys in the same way.
+15. On a series that holds only observations, a join of one item takes about log n steps, by any method.
+    So does a keyed join, if the item's key holds only observations.
 
 ## Other rules that a user would notice
 - An aggregate is as old as its newest observation.

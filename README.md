@@ -94,8 +94,10 @@ interpolation. `at` is the point's own time, or for an aggregate that of its new
   The same goes for two aggregates that were observed before their stamps.
 - **Values are copied** into results, so wrap large ones in `Frozen.of`.
 
-A call on ten million sorted floats takes about half a second. One that meets a fill goes over the whole
-series to find those that are overtaken, so ask for many times in one call, and not one in each.
+A call on ten million sorted floats takes about half a second. On a series that holds only observations, a
+join of one item takes about log n steps, so you can join items singly: 100,000 such joins on a million
+points take about 20 ms. Otherwise ask for many times in one call. A lookup steps over gaps one by one, and
+if it meets a fill, or an aggregate that may be overtaken, it goes over the whole series.
 
 ## Leaving long dropouts empty
 Give `fill` or `resample` a `max_width` to bridge short dropouts and leave long ones empty.
@@ -226,6 +228,7 @@ X: no fresh quote
   summaries have to be ones that can be copied.
 
 A keyed call on a million sorted floats takes 0.1 to 0.5 s, whether they have one key or a million.
+A keyed join of one item takes about log n steps, if its key holds only observations.
 
 ## What's proved
 The proofs are for series of Ints, with Ints as keys. Other types run the same code, and some are tested.
@@ -305,6 +308,8 @@ copying values, finding overtaken points and measuring dropouts.
   their last. A change that called one of std's sorts directly would get past this proof.
 - Without keys, one `join`, `resample` or `fill` tests at most `points + times` points in each direction,
   where `times` is how many answers it returns. It works out which points are overtaken at most once.
+- Without keys, on a series of only observations, a join of one item tests at most one point in each
+  direction, and doesn't look for overtaken points. Its binary searches aren't counted.
 - Without keys, `aggregate` tests at most `points + intervals + 1` points to find its intervals, and
   gathers at most `points`.
 
@@ -317,6 +322,8 @@ copying values, finding overtaken points and measuring dropouts.
   before the keys' first points, and 250,000 columns that share a key. One case isn't quite linear: if a
   table's reading has to pass over n fills or aggregates whose sources are all different and out of its
   reach, that takes about 2 log n steps.
+- That a whole join of one item, plain or keyed, is quick among observations. The same script makes 100,000
+  of them on a million points, by each method, which catches a walk over the series.
 - That later points in an unsorted list don't change the earlier part of a keyed series' stream. The
   proof that keyed calls ignore the future starts from the stream.
 - That a join asks for each item's time, and its key, once and in order. The proofs of a join's answers

@@ -4,7 +4,7 @@
 // Each pass of a search calls can_precede, can_follow or is_later, and each point that's gathered
 // for a summary goes through collect_one, so these claims count those calls. They also count calls
 // of mark_overtaken, which goes over the whole series. They don't see a loop that calls none of
-// them, which is left to test/scale.stet.
+// them, such as the binary search for where to start, which is left to test/scale.stet.
 //
 // These claims aren't on the public functions, since there they would also be about what a user's
 // closure calls.

@@ -181,7 +181,7 @@ fn limit_of(max_age: MaxAge?) -> i128 {
 
 // For each time, the position of the last point at or before it that has a value, or none if that
 // value is too old. It passes over points that are overtaken, and fills that came from more than
-// `reach` after the time.
+// `reach` after the time. One binary search skips the points that are after all of the times.
 fn find_before<T: Owned>(
   edit candidates: Candidates<T>,
   times: [Int],
@@ -195,10 +195,16 @@ fn find_before<T: Owned>(
   }
 
   claim can_precede.calls.size <= candidates.series.points.size + times.size
+  claim if times.size == 1 and reach >= 0 and rules.are_observations(candidates.series.points) {
+    can_precede.calls.size <= 1
+  }
+
   claim overtaken.mark_overtaken.calls.size <= candidates.passes() - (old candidates).passes()
 
   points = candidates.series.points
-  var found = List<Size?>.filled(times.size, none), end = points.size
+  last = times.last() else return []
+  var found = List<Size?>.filled(times.size, none)
+  var end = points.partition_point(point => point.time <= last)
 
   // This goes backward because a point that's ruled out for one time is then ruled out for all that
   // are left, so no point is passed twice.
@@ -240,12 +246,21 @@ fn find_after<T: Owned>(
   }
 
   claim can_follow.calls.size <= candidates.series.points.size + times.size
+  claim if times.size == 1 and limit >= 0 and rules.are_observations(candidates.series.points) {
+    can_follow.calls.size <= 1
+  }
+
   claim overtaken.mark_overtaken.calls.size <= candidates.passes() - (old candidates).passes()
 
   points = candidates.series.points
-  var found = List<Size?>.filled(times.size, none), start = 0
+  first = times.first() else return []
+  var found = List<Size?>.filled(times.size, none)
+  var start = points.partition_point(point => point.time < first)
+  spec skipped = start
+  spec is_direct = times.size == 1 and limit >= 0 and rules.are_observations(points)
   for k in 0..times.size {
     invariant can_follow.calls.size <= start + k
+    invariant if is_direct { can_follow.calls.size <= k and start == skipped }
 
     // The times that are done have their answers, and no point that was passed can serve the next.
     invariant every j in 0..k { found[j] == rules.after(points, times[j], reach, limit) }
@@ -255,6 +270,7 @@ fn find_after<T: Owned>(
 
     while start < points.size and not can_follow(edit candidates, start, times[k], reach, limit) {
       invariant every i in 0..start { not rules.follows(points, points[i], times[k], reach, limit) }
+      invariant if is_direct { can_follow.calls.size == 0 and start == skipped }
 
       start += 1
     }
