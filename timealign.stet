@@ -177,6 +177,7 @@ pub fn join<Item: Owned + Copy, T: Owned + Copy>(
 
   found = lookup.points_at_any(series, items.map(time_of), method, max_age, max_width: none)
   var joined = List<Joined<Item, T>>()
+  joined.reserve(items.size)
   for k, each in take found {
     joined.push(Joined { item: items[k], reading: each.reading })
   }
