@@ -78,7 +78,6 @@ pub proof fn previous_ignores_the_future(
   }
 
   lookups_agree(a, b, shared, now, max_age)
-  widths_agree(a, b, shared, now)
 }
 
 // Stands for any summary, since it keeps all that it's given.

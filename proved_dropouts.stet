@@ -139,11 +139,5 @@ pub proof fn long_dropouts_are_left_empty(
     if start < time < end and known_end - start > max_width {
       rules.is_too_wide(series.points, time, method is :previous, max_width)
     }
-  } by {
-    found = rules.dropout_start(series.points, time, method is :previous)
-    prove if start < time < end {
-      (if found is some(at) { at <= start } else { method is :previous })
-        and rules.dropout_end(series.points, time) == end
-    }
   }
 }

@@ -105,17 +105,19 @@ fn ends_of<T: Owned>(series: Series<T>, looks_backward: Bool) -> List<End> {
   // Each kind is usually in order even when they aren't together, so they're gathered apart.
   var stamps = List<End>(), firsts = List<End>(), lasts = List<End>()
   for done, point in series.points {
-    // The points that have been passed have their ends in the lists, and if the sources are in
-    // order, no fill that's left has an earlier one.
+    // The points that have been passed have their ends in the lists.
     invariant every i in 0..done {
       if own_ends(series.points[i], looks_backward) is some((a, b)) {
         (stamps.has(a) or firsts.has(a)) and (b == a or lasts.has(b))
       }
     }
 
-    invariant every end in stamps { is_from(end, series.points, looks_backward) }
-    invariant every end in firsts { is_from(end, series.points, looks_backward) }
-    invariant every end in lasts { is_from(end, series.points, looks_backward) }
+    // The lists hold nothing else.
+    invariant (every end in stamps { is_from(end, series.points, looks_backward) })
+      and (every end in firsts { is_from(end, series.points, looks_backward) })
+      and (every end in lasts { is_from(end, series.points, looks_backward) })
+
+    // If the sources are in order, no fill that's left has an earlier one.
     invariant if rules.sources_in_order(series.points) {
       in_order(firsts) and in_order(lasts) and every i in done..series.points.size {
         if series.points[i].reading is :filled(_, sources) {
@@ -151,6 +153,7 @@ fn ordered(take ends: List<End>) -> List<End> {
   sorted
 }
 
+// Puts two lists that are each in order into one, without a sort.
 fn merge(take a: List<End>, take b: List<End>) -> List<End> {
   claim if in_order(old a) and in_order(old b) { in_order(result) }
   claim is_permutation(result, old a + old b)

@@ -29,14 +29,15 @@ pub fn find_last(marks: [Mark], times: [Int], reaches: [i128]) -> List<List<Size
   var found = List.filled(reaches.size, List<Size?>.filled(times.size, none))
   var steps = List<Step>(), passed = 0
   for k, time in times {
-    // The times that are done have their answers, and the steps stand for the marks before the
-    // next.
     invariant found.size == reaches.size
+
+    // The times that are done have their answers.
     invariant every j, column in found {
       column.size == times.size
         and every i in 0..k { is_last(column[i], marks, times[i], reaches[j]) }
     }
 
+    // The steps stand for the marks before the next time.
     invariant 0 <= passed <= marks.size and stand_for(steps, marks, passed)
     invariant if k < times.size {
       every i in 0..passed { marks[i].time <= times[k] }
@@ -49,7 +50,6 @@ pub fn find_last(marks: [Mark], times: [Int], reaches: [i128]) -> List<List<Size
       passed += 1
     }
 
-    prove every i in passed..marks.size { marks[i].time > time }
     for j, reach in reaches {
       invariant every c in 0..j { is_last(found[c][k], marks, time, reaches[c]) }
 

@@ -117,7 +117,6 @@ proof fn resample_agrees(
   }
 
   lookups_agree(a, b, shared, now, max_age)
-  widths_agree(a, b, shared, now)
   if a.resample(grid, :previous, max_age, max_width) returns left
       and b.resample(grid, :previous, max_age, max_width) returns right {
     agreeing_pasts_are_equal(left.points, right.points, now)

@@ -50,12 +50,6 @@ proof fn previous_needs_only_the_start(
   require every i in start.size..points.size { points[i].time > now }
   claim rules.reading_at(points, time, :previous, max_age)
     == rules.reading_at(start, time, :previous, max_age)
-
-  prove every i in 0..start.size {
-    if points[i].time <= now and rules.comes_by(points[i].reading, now) {
-      rules.is_overtaken(points, points[i]) == rules.is_overtaken(start, start[i])
-    }
-  }
 }
 
 proof fn keyed_lookups_agree(a: [KeyedPoint<Int, Int>], b: [KeyedPoint<Int, Int>], now: Int) {
@@ -98,6 +92,8 @@ proof fn keyed_widths_agree(a: [KeyedPoint<Int, Int>], b: [KeyedPoint<Int, Int>]
     known_points_come_first(a, key, now)
     known_points_come_first(b, key, now)
     start = keyed_rules.points_of(known_part(a, now), key)
+
+    // One stream's width depends only on its start.
     width_needs_only_the_start(keyed_rules.points_of(a, key), start, time, limit)
 
     // The other stream has the same start, so it gives the same width.

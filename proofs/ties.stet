@@ -31,9 +31,6 @@ proof fn ties_decide(points: [Point<Int>], time: Int, method: Method<Int>, max_a
 proof fn ties_are_never_too_wide(points: [Point<Int>], time: Int, looks_backward: Bool) {
   require made_at(points, time).size > 0
   claim every limit: Int { not rules.is_too_wide(points, time, looks_backward, limit) }
-
-  prove any each in points { is_tie(each, time) }
-  prove rules.dropout_start(points, time, looks_backward) == time
 }
 
 spec fn is_tie(point: Point<Int>, time: Int) -> Bool {
