@@ -53,8 +53,8 @@ None.
 - Interpolation between fills or aggregates runs between their own times, and its sources span theirs.
 - A gap that shares its time with an observation is marked filled when it gets that value.
 - An aggregate whose newest observation is older than `max_age` isn't used, even at its own stamp.
-  There `:previous` and `:interpolate` give nothing, and `:next` and `:nearest` go on to a later value
-  if that's within the limit.
+  There, unless it's overtaken, `:previous` and `:interpolate` give nothing, and `:next` and `:nearest` go
+  on to a later value if that's within the limit.
 - A grid is empty if `last` is before `first`. It's refused if its step is below 1, if it would have
   more than 2^56 times, or if it would end after the largest Int. Results are held in memory, so check
   `grid.size` if the bounds come from outside.
