@@ -101,18 +101,18 @@ pub fn join_keyed<Item: Owned + Copy, K: Key + Owned + Copy, T: Owned + Copy>(
     identical(result[k].item, item)
       and identical(
         result[k].reading,
-        keyed_rules.reading_at(series.stream, key, time_of(item), method, max_age(key)),
+        keyed_rules.key_reading(series.stream, key, time_of(item), method, max_age(key), none),
       )
   }
 
-  join_bridged(items, key_of, time_of, series, method, max_age, no_limit)
+  join_under_widths(items, key_of, time_of, series, method, max_age, no_limit)
 }
 
 // The `max_width` of a keyed call that doesn't give one.
 pub fn no_limit<K: Key + Owned + Copy>(_key: K) -> MaxWidth? { none }
 
 // Like join_keyed, with a width limit for each key too.
-fn join_bridged<Item: Owned + Copy, K: Key + Owned + Copy, T: Owned + Copy>(
+fn join_under_widths<Item: Owned + Copy, K: Key + Owned + Copy, T: Owned + Copy>(
   items: [Item],
   key_of: fn(Item) -> K,
   time_of: fn(Item) -> Int,
@@ -127,7 +127,7 @@ fn join_bridged<Item: Owned + Copy, K: Key + Owned + Copy, T: Owned + Copy>(
     identical(result[k].item, item)
       and identical(
         result[k].reading,
-        keyed_rules.bridged_at(
+        keyed_rules.key_reading(
           series.stream,
           key,
           time_of(item),
@@ -155,7 +155,7 @@ fn join_bridged<Item: Owned + Copy, K: Key + Owned + Copy, T: Owned + Copy>(
         } else {
           identical(
             joined[k].reading,
-            keyed_rules.bridged_at(
+            keyed_rules.key_reading(
               series.stream,
               own_key,
               time_of(item),
@@ -170,7 +170,7 @@ fn join_bridged<Item: Owned + Copy, K: Key + Owned + Copy, T: Owned + Copy>(
     own = series.by_key.get(key) else continue
     prove every k in places { k < items.size }
     times = places.map(k => item_times[k])
-    found = lookup.points_at_any(own, times, method, max_age(key), max_width(key))
+    found = lookup.points_in_any_order(own, times, method, max_age(key), max_width(key))
     spec before = joined
     spec answers = found
     for j, each in take found {
@@ -218,7 +218,7 @@ pub fn KeyedSeries.fill(
   claim result.stream.size == @stream.size
   claim every k, each in @stream {
     if each.point.reading is :missing {
-      found = keyed_rules.bridged_at(
+      found = keyed_rules.key_reading(
         @stream,
         each.key,
         each.point.time,
@@ -235,7 +235,7 @@ pub fn KeyedSeries.fill(
   }
 
   gaps = point.find_gaps(@stream.map(each => each.point))
-  found = join_bridged(
+  found = join_under_widths(
     gaps,
     k => @stream[k].key,
     k => @stream[k].point.time,
@@ -282,7 +282,7 @@ pub fn KeyedSeries.resample(
   claim every each in result.stream {
     identical(
       each.point.reading,
-      keyed_rules.bridged_at(
+      keyed_rules.key_reading(
         @stream,
         each.key,
         each.point.time,
@@ -305,7 +305,7 @@ pub fn KeyedSeries.resample(
       every each in part.points {
         identical(
           each.reading,
-          keyed_rules.bridged_at(
+          keyed_rules.key_reading(
             @stream,
             keys[i],
             each.time,
@@ -415,7 +415,9 @@ pub fn KeyedSeries.table(self, grid: Grid, columns: [Column<K, T>]) -> List<Row<
       and every c, column in columns {
         identical(
           row.readings[c],
-          keyed_rules.reading_at(@stream, column.key, row.time, column.method, column.max_age),
+          keyed_rules.key_reading(
+            @stream, column.key, row.time, column.method, column.max_age, none,
+          ),
         )
       }
   }
@@ -433,7 +435,7 @@ pub fn KeyedSeries.table(self, grid: Grid, columns: [Column<K, T>]) -> List<Row<
         } else {
           identical(
             found[c][k],
-            keyed_rules.reading_at(@stream, column.key, time, column.method, column.max_age),
+            keyed_rules.key_reading(@stream, column.key, time, column.method, column.max_age, none),
           )
         }
       }

@@ -70,10 +70,13 @@ pub fn Series.resample<T: Owned + Copy>(
   claim result.points.size == grid.size
   claim every k, each in result.points {
     each.time == grid.first + k * grid.step
-      and identical(each.reading, rules.bridged_at(@points, each.time, method, max_age, max_width))
+      and identical(
+        each.reading,
+        rules.reading_under_width(@points, each.time, method, max_age, max_width),
+      )
   }
 
-  Series { points: lookup.bridged_at(self, grid.times(), method, max_age, max_width) }
+  Series { points: lookup.points_under_width(self, grid.times(), method, max_age, max_width) }
 }
 
 // Gives each missing point a value, if there's one within `max_age`, and leaves the others alone.
@@ -90,7 +93,9 @@ pub fn Series.fill<T: Owned + Copy>(
       result.points[k].time == each.time
         and identical(
           result.points[k].reading,
-          rules.marked_filled(rules.bridged_at(@points, each.time, method, max_age, max_width)),
+          rules.marked_filled(
+            rules.reading_under_width(@points, each.time, method, max_age, max_width)
+          ),
         )
     } else {
       identical(result.points[k], each)
@@ -99,7 +104,8 @@ pub fn Series.fill<T: Owned + Copy>(
 
   // Only the gaps are looked up, since each answer is a copy of a value that may be large.
   gaps = point.find_gaps(@points)
-  found = lookup.bridged_at(self, gaps.map(k => @points[k].time), method, max_age, max_width)
+  found =
+    lookup.points_under_width(self, gaps.map(k => @points[k].time), method, max_age, max_width)
 
   var points = copy @points
   for done, k in gaps {
@@ -175,7 +181,7 @@ pub fn join<Item: Owned + Copy, T: Owned + Copy>(
       )
   }
 
-  found = lookup.points_at_any(series, items.map(time_of), method, max_age, max_width: none)
+  found = lookup.points_in_any_order(series, items.map(time_of), method, max_age, max_width: none)
   var joined = List<Joined<Item, T>>()
   joined.reserve(items.size)
   for k, each in take found {

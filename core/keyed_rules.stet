@@ -33,18 +33,7 @@ pub spec fn keys_of<K: Key + Owned + Copy, T: Owned + Copy>(stream: [KeyedPoint<
 }
 
 // What the key's series would give alone.
-pub spec fn reading_at<K: Key + Owned + Copy, T: Owned + Copy>(
-  stream: [KeyedPoint<K, T>],
-  key: K,
-  time: Int,
-  method: Method<T>,
-  max_age: Int?,
-) -> Reading<T> {
-  rules.reading_at(points_of(stream, key), time, method, max_age)
-}
-
-// The same, under a width limit too.
-pub spec fn bridged_at<K: Key + Owned + Copy, T: Owned + Copy>(
+pub spec fn key_reading<K: Key + Owned + Copy, T: Owned + Copy>(
   stream: [KeyedPoint<K, T>],
   key: K,
   time: Int,
@@ -52,7 +41,7 @@ pub spec fn bridged_at<K: Key + Owned + Copy, T: Owned + Copy>(
   max_age: Int?,
   max_width: Int?,
 ) -> Reading<T> {
-  rules.bridged_at(points_of(stream, key), time, method, max_age, max_width)
+  rules.reading_under_width(points_of(stream, key), time, method, max_age, max_width)
 }
 
 // Whether a key of the stream gets a point at a grid's `time`.

@@ -1,4 +1,7 @@
 // Works out what a series has to say at given times. Joins, resampling and filling all use this.
+//
+// There are three layers, and each calls the one before. points_at applies the method and the age
+// limit, points_under_width adds the width limit, and points_in_any_order takes unsorted times.
 part columns
 
 import ../timealign { Series }
@@ -30,8 +33,8 @@ pub fn Position.fraction(self) -> F64 {
   min(rounded, largest_below_one)
 }
 
-// One point for each of `times`. They have to be in order.
-pub fn points_at<T: Owned + Copy>(
+// One point for each of `times`, whatever the width of its dropout. They have to be in order.
+fn points_at<T: Owned + Copy>(
   series: Series<T>,
   times: [Int],
   method: Method<T>,
@@ -82,7 +85,7 @@ fn keep_earlier<T: Owned + Copy>(earlier: T, _later: T, _position: Position) -> 
 
 // Like points_at, but a time in a dropout that's wider than `max_width` gets a missing point.
 // It's inline so that a keyed call without a width limit doesn't pay for another call on each key.
-pub inline fn bridged_at<T: Owned + Copy>(
+pub inline fn points_under_width<T: Owned + Copy>(
   series: Series<T>,
   times: [Int],
   method: Method<T>,
@@ -95,7 +98,7 @@ pub inline fn bridged_at<T: Owned + Copy>(
     result[k].time == time
       and identical(
         result[k].reading,
-        rules.bridged_at(series.points, time, method, max_age, max_width),
+        rules.reading_under_width(series.points, time, method, max_age, max_width),
       )
   }
 
@@ -138,8 +141,8 @@ fn find_unmarked(marks: [Bool]) -> List<Size> {
   positions
 }
 
-// The same, for times in any order.
-pub fn points_at_any<T: Owned + Copy>(
+// Like points_under_width, but the times may be in any order, at the cost of a sort.
+pub fn points_in_any_order<T: Owned + Copy>(
   series: Series<T>,
   times: [Int],
   method: Method<T>,
@@ -150,17 +153,19 @@ pub fn points_at_any<T: Owned + Copy>(
   claim every k in 0..times.size {
     identical(
       result[k].reading,
-      rules.bridged_at(series.points, times[k], method, max_age, max_width),
+      rules.reading_under_width(series.points, times[k], method, max_age, max_width),
     )
   }
 
-  if times.is_sorted() { return bridged_at(series, times, method, max_age, max_width) }
+  if times.is_sorted() {
+    return points_under_width(series, times, method, max_age, max_width)
+  }
 
   var order = List.filled_by(times.size, k => (times[k], k))
   sorting.sort_by_time(edit order, ((time, _)) => time)
   prove every entry in order { 0 <= entry.1 < times.size and entry.0 == times[entry.1] }
 
-  found = bridged_at(series, order.map(((time, _)) => time), method, max_age, max_width)
+  found = points_under_width(series, order.map(((time, _)) => time), method, max_age, max_width)
 
   var rank = List.filled(times.size, 0)
   for place, (_, k) in order {

@@ -224,7 +224,7 @@ pub spec fn sources_in_order<T: Owned>(points: [Point<T>]) -> Bool {
 }
 
 // `reading_at`, under a width limit too.
-pub spec fn bridged_at<T: Owned + Copy>(
+pub spec fn reading_under_width<T: Owned + Copy>(
   points: [Point<T>],
   time: Int,
   method: Method<T>,

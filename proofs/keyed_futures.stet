@@ -56,8 +56,8 @@ proof fn keyed_lookups_agree(a: [KeyedPoint<Int, Int>], b: [KeyedPoint<Int, Int>
   require keyed_rules.in_order(a), keyed_rules.in_order(b), streams_agree(a, b, now)
   claim every key: Int, time: Int, max_age: MaxAge? {
     if time <= now {
-      keyed_rules.reading_at(a, key, time, :previous, max_age)
-        == keyed_rules.reading_at(b, key, time, :previous, max_age)
+      keyed_rules.key_reading(a, key, time, :previous, max_age, none)
+        == keyed_rules.key_reading(b, key, time, :previous, max_age, none)
     }
   } by {
     known_parts_are_equal(a, b, now)

@@ -4,7 +4,7 @@ import timealign { Grid, MaxAge, MaxWidth, Method, Position, Reading, Series, ga
 import ./helpers {
   all_methods, between, carried, off_the_clock, point, series_of, straight, thermometer,
 }
-import ./model { Entry, Limit, Tick, bridged_at, points_of }
+import ./model { Entry, Limit, Tick, points_of, reading_at }
 
 fn resampled_at(
   series: Series<Int>,
@@ -168,11 +168,11 @@ test "a width limit agrees with the model" (
   grid = Grid.new(first - 2, 14, step + 1)
   for method in all_methods() {
     expect series.resample(grid, method, max_age, max_width).points
-      == grid.times().map(time => point(time, bridged_at(points, time, method, max_age, max_width)))
+      == grid.times().map(time => point(time, reading_at(points, time, method, max_age, max_width)))
 
     expect series.fill(method, max_age, max_width).points == series.points.map(each => {
       if each.reading is not :missing { return each }
-      reading = bridged_at(points, each.time, method, max_age, max_width)
+      reading = reading_at(points, each.time, method, max_age, max_width)
       point(each.time, if reading is :observed(value, at) { carried(value, at) } else { reading })
     })
   }

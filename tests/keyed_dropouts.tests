@@ -1,7 +1,7 @@
 import timealign { Grid, KeyedSeries, MaxWidth, Point, Series, keyed }
 import ./helpers { Symbols, all_methods, carried, entry, off_the_clock, quote, thermometer }
 import ./keyed_model { Limits, Log, alone, keyed_points, keys_by, keys_of, limit_of }
-import ./model { Limit, Tick, bridged_at }
+import ./model { Limit, Tick, reading_at }
 
 fn sensors() -> Symbols {
   x = thermometer().points.map(each => keyed<Text, Int>("X", each))
@@ -68,7 +68,7 @@ test "under width limits, each key gets what it would alone" (
       keys = if method is :previous { keys_by(points, time) } else { keys_of(points) }
       keys.map(key => {
         own = alone(points, key)
-        reading = bridged_at(own, time, method, limit_of(ages, key), limit_of(widths, key))
+        reading = reading_at(own, time, method, limit_of(ages, key), limit_of(widths, key))
         keyed(key, Point { time, reading })
       })
     })

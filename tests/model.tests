@@ -65,7 +65,8 @@ fn moved(found: Known?, time: Int) -> Reading<Int> {
   :filled(known.value, Sources { first: known.first, last: known.last })
 }
 
-pub fn reading_at(
+// The reading by the method and the age limit alone.
+fn looked_up(
   points: [Point<Int>],
   time: Int,
   method: Method<Int>,
@@ -107,19 +108,18 @@ fn is_too_wide(ends: [Int], time: Int, limit: MaxWidth) -> Bool {
   ends.is_empty() or end - start > limit
 }
 
-// The reading under a width limit, for which :previous is only shown the points and the sources up
-// to the time.
-pub fn bridged_at(
+// To measure a dropout, :previous is only shown the points and the sources up to the time.
+pub fn reading_at(
   points: [Point<Int>],
   time: Int,
   method: Method<Int>,
   max_age: MaxAge?,
-  max_width: MaxWidth?,
+  max_width: MaxWidth? = none,
 ) -> Reading<Int> {
   shown = points.filter(each => method is not :previous or each.time <= time)
   ends = shown.flat_map(ends_of).filter(end => method is not :previous or end <= time)
   if max_width is some(limit) and is_too_wide(ends, time, limit) { return :missing }
-  reading_at(points, time, method, max_age)
+  looked_up(points, time, method, max_age)
 }
 
 test "join agrees with the model" (entries: List<Entry>, times: List<Tick>, limit: Limit?) {
