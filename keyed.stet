@@ -188,24 +188,6 @@ fn join_under_widths<Item: Owned + Copy, K: Key + Owned + Copy, T: Owned + Copy>
   joined
 }
 
-// Where each key's items are, in order.
-fn positions_by_key<Item: Owned, K: Key + Owned + Copy>(
-  items: [Item],
-  key_of: fn(Item) -> K,
-) -> Map<K, List<Size>> {
-  claim every k, item in items { result.get(key_of(item)) is some(places) and places.has(k) }
-  claim every key, places in result {
-    (every k in places { k < items.size and key_of(items[k]) == key })
-      and (every j in 0..places.size {
-        every i in 0..j { places[i] < places[j] }
-      })
-  }
-
-  var positions = Map<K, List<Size>>()
-  for k, item in items { positions.get_or_insert(key_of(item), []).push(k) }
-  positions
-}
-
 // Gives each missing point a value from its own key, if there's one within that key's `max_age`,
 // and leaves the others alone. A gap stays missing if its key's dropout is wider than that key's
 // `max_width`.
@@ -234,7 +216,7 @@ pub fn KeyedSeries.fill(
     }
   }
 
-  gaps = point.find_gaps(@stream.map(each => each.point))
+  gaps = positions_where(@stream, each => each.point.reading is :missing)
   found = join_under_widths(
     gaps,
     k => @stream[k].key,

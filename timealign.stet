@@ -13,6 +13,7 @@ import ./core/intervals
 import ./core/keyed_rules
 import ./core/lookup
 import ./core/point
+import ./core/positions { positions_by_key, positions_where }
 import ./core/rules
 import ./core/sorting
 
@@ -103,7 +104,7 @@ pub fn Series.fill<T: Owned + Copy>(
   }
 
   // Only the gaps are looked up, since each answer is a copy of a value that may be large.
-  gaps = point.find_gaps(@points)
+  gaps = positions_where(@points, each => each.reading is :missing)
   found =
     lookup.points_under_width(self, gaps.map(k => @points[k].time), method, max_age, max_width)
 

@@ -8,6 +8,7 @@ import ../timealign { Series }
 import ./dropouts { MaxWidth }
 import ./overtaken { Candidates }
 import ./point { Point, Reading, Sources }
+import ./positions { positions_where }
 import ./rules
 import ./sorting
 import ./staircase
@@ -106,7 +107,7 @@ pub inline fn points_under_width<T: Owned + Copy>(
   is_too_wide = dropouts.mark_too_wide(series, times, method is :previous, limit)
 
   // Those times aren't looked up, so no value is copied or interpolated only to be dropped.
-  kept = find_unmarked(is_too_wide)
+  kept = positions_where(is_too_wide, is_wide => not is_wide)
   found = points_at(series, kept.map(k => times[k]), method, max_age)
   var points = times.map(time => Point<T> { time, reading: :missing })
   spec answers = found
@@ -122,23 +123,6 @@ pub inline fn points_under_width<T: Owned + Copy>(
   }
 
   points
-}
-
-// The positions that aren't marked, in order.
-fn find_unmarked(marks: [Bool]) -> List<Size> {
-  claim result.size <= marks.size
-  claim every k in result { k < marks.size and not marks[k] }
-  claim every k, is_marked in marks { is_marked or result.has(k) }
-  claim every j in 0..result.size {
-    every i in 0..j { result[i] < result[j] }
-  }
-
-  var positions = List<Size>()
-  for k, is_marked in marks {
-    if not is_marked { positions.push(k) }
-  }
-
-  positions
 }
 
 // Like points_under_width, but the times may be in any order, at the cost of a sort.

@@ -59,23 +59,3 @@ pub fn is_in_order<T: Owned>(points: [Point<T>]) -> Bool {
 
   true
 }
-
-// The positions of the missing points, in order.
-pub fn find_gaps<T: Owned>(points: [Point<T>]) -> List<Size> {
-  claim result.size <= points.size
-  claim every k in result { k < points.size and points[k].reading is :missing }
-  claim every k, each in points {
-    if each.reading is :missing { result.has(k) }
-  }
-
-  claim every j in 0..result.size {
-    every i in 0..j { result[i] < result[j] }
-  }
-
-  var gaps = List<Size>()
-  for k, each in points {
-    if each.reading is :missing { gaps.push(k) }
-  }
-
-  gaps
-}
