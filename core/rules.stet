@@ -1,5 +1,14 @@
 // The right answer to a lookup, written to be read and never run. The claims compare the real code
-// with this, so it calls none of that code.
+// with this, so it calls none of that code. Start from `reading_at`.
+//
+// A lookup finds a point on one or both sides of the time asked for. Two distances govern that:
+// - `limit` is the age limit, which is how far from the time a value's sources may be.
+// - `reach` is how far a fill's sources may be on the other side of the time from the fill. It's 0
+//   for :previous and :next, which only use values from their own side. For :nearest and
+//   :interpolate it's the limit.
+//
+// A search passes over a point that's out of reach, and goes on to the next. If the point that it
+// stops at is beyond the limit, that side has no value.
 import ./lookup { Method, Position }
 import ./point { Point, Reading, Sources }
 
@@ -32,6 +41,7 @@ pub spec fn comes_by<T: Owned>(reading: Reading<T>, latest: Int) -> Bool {
   }
 }
 
+// Whether there's a value, and none of its sources is more than `limit` from the time.
 pub spec fn is_within<T: Owned>(reading: Reading<T>, time: Int, limit: Int) -> Bool {
   comes_since(reading, time - limit) and comes_by(reading, time + limit)
 }
@@ -55,11 +65,14 @@ pub spec fn is_overtaken<T: Owned>(points: [Point<T>], point: Point<T>) -> Bool 
   any other in points { overtakes(other, point) }
 }
 
+// Whether a search for the point before `time` can stop here. The point is stamped by then, has a
+// value from no more than `reach` after then, and isn't overtaken.
 pub spec fn precedes<T: Owned>(points: [Point<T>], point: Point<T>, time: Int, reach: Int) -> Bool {
   point.time <= time and comes_by(point.reading, time + reach) and not is_overtaken(points, point)
 }
 
-// An aggregate is stamped after its observations, so `reach` is only for fills.
+// The same for the point after `time`. An aggregate is stamped after its observations, so it may
+// have been observed up to `limit` before the time, and `reach` is only for fills.
 pub spec fn follows<T: Owned>(
   points: [Point<T>],
   point: Point<T>,
@@ -71,16 +84,19 @@ pub spec fn follows<T: Owned>(
   point.time >= time and comes_since(point.reading, earliest) and not is_overtaken(points, point)
 }
 
+// The position of the last point that precedes `time`, or none if its value is beyond the limit.
 pub spec fn before<T: Owned>(points: [Point<T>], time: Int, reach: Int, limit: Int) -> Int? {
   at = try points.find_last_where(point => precedes(points, point, time, reach))
   if is_within(points[at].reading, time, limit) { at } else { none }
 }
 
+// The position of the first point that follows `time`, or none if its value is beyond the limit.
 pub spec fn after<T: Owned>(points: [Point<T>], time: Int, reach: Int, limit: Int) -> Int? {
   at = try points.find_where(point => follows(points, point, time, reach, limit))
   if is_within(points[at].reading, time, limit) { at } else { none }
 }
 
+// The same value as a fill, from the same sources.
 pub spec fn marked_filled<T: Owned + Copy>(reading: Reading<T>) -> Reading<T> {
   match reading {
     :observed(value, at) => :filled(value, Sources { first: at, last: at })
@@ -88,10 +104,13 @@ pub spec fn marked_filled<T: Owned + Copy>(reading: Reading<T>) -> Reading<T> {
   }
 }
 
+// The point's value as the answer for `time`. It's a fill unless that's the point's own time.
 pub spec fn moved<T: Owned + Copy>(point: Point<T>, time: Int) -> Reading<T> {
   if point.time == time { point.reading } else { marked_filled(point.reading) }
 }
 
+// The value for `time` that's interpolated between two points, with sources that span theirs. If
+// either point is at that very time, its reading is used as it is.
 pub spec fn blended<T: Owned + Copy>(
   earlier: Point<T>,
   later: Point<T>,
@@ -106,6 +125,7 @@ pub spec fn blended<T: Owned + Copy>(
   :filled(value, Sources { first: min(left.first, right.first), last: max(left.last, right.last) })
 }
 
+// What the method gives for `time` under the age limit. The points are in order of time.
 pub spec fn reading_at<T: Owned + Copy>(
   points: [Point<T>],
   time: Int,
@@ -114,15 +134,16 @@ pub spec fn reading_at<T: Owned + Copy>(
 ) -> Reading<T> {
   opaque
 
+  // No two times are 2^64 apart, so that's the same as no limit.
   limit = max_age else (1 << 64)
-  sides = (before(points, time, limit, limit), after(points, time, limit, limit))
+  sides = (before(points, time, reach: limit, limit), after(points, time, reach: limit, limit))
   match method {
-    :previous => if before(points, time, 0, limit) is some(i) {
+    :previous => if before(points, time, reach: 0, limit) is some(i) {
       moved(points[i], time)
     } else {
       :missing
     }
-    :next => if after(points, time, 0, limit) is some(j) {
+    :next => if after(points, time, reach: 0, limit) is some(j) {
       moved(points[j], time)
     } else {
       :missing
@@ -223,7 +244,7 @@ pub spec fn sources_in_order<T: Owned>(points: [Point<T>]) -> Bool {
   }
 }
 
-// `reading_at`, under a width limit too.
+// The same as `reading_at`, except that a time in a dropout that's too wide gets no value.
 pub spec fn reading_under_width<T: Owned + Copy>(
   points: [Point<T>],
   time: Int,
@@ -243,6 +264,7 @@ pub spec fn inside<T: Owned + Copy>(points: [Point<T>], start: Int, end: Int) ->
   points.filter(point => start < point.time <= end and point.reading is :observed(_, _))
 }
 
+// The values of the points that are marked observed.
 pub spec fn values_of<T: Owned + Copy>(points: [Point<T>]) -> [T] {
   claim result.size <= points.size
 
