@@ -248,7 +248,7 @@ spec fn is_honest(
   is_traced = (any each in points { each.reading.sources()?.first == sources.first })
     and (any each in points { each.reading.sources()?.last == sources.last })
 
-  // It's only called observed if the input has that observation at that time.
+  // It's only called observed if the input has that firsthand point at that time.
   is_marked = reading is :filled(_, _)
     or (any each in points { each.time == time and each.reading == reading })
 
@@ -302,8 +302,9 @@ spec fn is_in_sight(point: Point<Int>, time: Int, method: Method<Int>) -> Bool {
   is_on_the_side and point.reading is not :missing
 }
 
-// If an observation or an aggregate is closer to `time` than any other value in sight, and isn't
-// too old, the reading has its value. An aggregate gives way to a later reading, up to its stamp.
+// If a firsthand point is closer to `time` than any other value in sight, and isn't
+// too old, the reading has its value. An aggregate gives way to a later observation, up to its
+// stamp.
 spec fn skips_nothing(
   reading: Reading<Int>,
   time: Int,
@@ -363,7 +364,8 @@ pub proof fn closest_value_is_used(
   }
 }
 
-// Whether the point was observed at its own time, which an aggregate usually wasn't.
+// Whether the point was observed at its own time. This doesn't use rules.is_observation, so that a
+// slip there can't hide a harm here.
 spec fn is_observation(point: Point<Int>) -> Bool {
   point.reading is :observed(_, at) and at == point.time
 }
@@ -529,7 +531,7 @@ pub fn chains_never_refresh_a_value(points: List<Point<Int>>, steps: [Step]) -> 
   series
 }
 
-// Whether the value, taken as a time, is within the reading's sources. An observation's is exact.
+// Whether the value, taken as a time, is within the reading's sources. A firsthand one is exact.
 spec fn shows_its_age(reading: Reading<Int>) -> Bool {
   match reading {
     :observed(value, at) => value == at
@@ -591,8 +593,8 @@ spec fn total(counts: [Point<Int>]) -> Int {
   counts.sum(each => if each.reading is :observed(count, _) { count } else { 0 })
 }
 
-// No observation falls between two intervals, or is counted in both.
-pub proof fn observations_count_once(series: Series<Int>, first: Int, last: Int, step: Int) {
+// No firsthand point falls between two intervals, or is counted in both.
+pub proof fn firsthand_points_count_once(series: Series<Int>, first: Int, last: Int, step: Int) {
   require every each in series.points { first <= each.time <= last }
 
   claim if Grid.covering(first, last, step) returns grid {

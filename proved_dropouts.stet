@@ -1,17 +1,17 @@
 // The harms that a width limit could add, proved of the package's real calls.
 part of proved
 
-spec fn is_observed_at(points: [Point<Int>], time: Int) -> Bool {
+spec fn has_firsthand_at(points: [Point<Int>], time: Int) -> Bool {
   any each in points { each.reading is :observed(_, _) and each.time == time }
 }
 
-// Whether `limited` is the answer that no width limit gives, or is missing where nothing was
-// observed.
+// Whether `limited` is the answer that no width limit gives, or is missing at a time that has no
+// firsthand point.
 spec fn only_loses(limited: Point<Int>, free: Point<Int>, points: [Point<Int>]) -> Bool {
   limited == free
     or (limited.time == free.time
       and limited.reading is :missing
-      and not is_observed_at(points, free.time))
+      and not has_firsthand_at(points, free.time))
 }
 
 pub proof fn widths_only_take_answers_away(

@@ -59,8 +59,8 @@ pub fn Series.new(take points: List<Point<T>>) -> Series<T> {
 
 // One point for each of the grid's times, which is missing if there's no value within `max_age`,
 // or the time is in a dropout that's wider than `max_width`. A dropout is the time strictly between
-// two neighboring observations, counting those that fills came from. :previous never looks ahead,
-// so it measures one only up to the time.
+// two neighboring observations or aggregates, counting the observations that fills came from.
+// :previous never looks ahead, so it measures one only up to the time.
 pub fn Series.resample<T: Owned + Copy>(
   self,
   grid: Grid,
@@ -127,9 +127,10 @@ pub fn Series.fill<T: Owned + Copy>(
   Series { points }
 }
 
-// One point for each time t of the grid, which summarizes the observations after t - step and up to
-// and including t. `summarize` gets their values and their times, in order, and never gets none: an
-// interval without observations is missing. A summary is as old as its newest observation.
+// One point for each time t of the grid, which summarizes the observations and aggregates after
+// t - step and up to and including t. `summarize` gets their values and their times, in order, and
+// never gets none: an interval without any is missing. A summary is as old as its newest
+// observation.
 pub fn Series.aggregate<T: Owned + Copy, R: Owned, E>(
   self,
   grid: Grid,

@@ -1,5 +1,5 @@
 // Finds the times that a width limit leaves empty. A dropout is the time strictly between two
-// neighboring ends, which are the stamps of observations and aggregates, and the sources of fills.
+// neighboring ends, which are the stamps of firsthand points and the sources of fills.
 import ../timealign { Series }
 import ./point { Point, Sources }
 import ./rules

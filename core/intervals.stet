@@ -1,9 +1,9 @@
-// Summarizes the observations in each interval of a grid.
+// Summarizes the firsthand points in each interval of a grid.
 import ./grid { Grid }
 import ./point { Point, is_in_order }
 import ./rules
 
-// One point for each time t of the grid, from the observations stamped after t - step and up to t.
+// One point for each time t of the grid, from those that are stamped after t - step and up to t.
 pub fn aggregate<T: Owned + Copy, R: Owned, E>(
   points: [Point<T>],
   grid: Grid,
@@ -83,14 +83,14 @@ fn skip_through<T: Owned>(points: [Point<T>], start: Size, time: i128) -> Size {
 
 fn is_later<T: Owned>(point: Point<T>, time: i128) -> Bool { i128(point.time) > time }
 
-// Replaces the two lists with the points' observations, and returns when the newest was made. Fills
-// are left out, since the summary will be marked as observed.
+// Replaces the two lists with the firsthand points' values and times, and returns when the newest
+// was observed. Fills are left out, since the summary will be marked as observed.
 fn collect<T: Owned + Copy>(
   points: [Point<T>],
   edit values: List<T>,
   edit times: List<Int>,
 ) -> Int? {
-  spec kept = observations(points)
+  spec kept = firsthand(points)
   claim identical(values, rules.values_of(kept)) and times == rules.times_of(kept)
   claim rules.is_newest(result, kept)
   claim collect_one.calls.size <= points.size
@@ -99,9 +99,9 @@ fn collect<T: Owned + Copy>(
   times.clear()
   var newest: Int? = none
   for done, point in points {
-    spec so_far = observations(points[..done])
+    spec so_far = firsthand(points[..done])
 
-    // The lists hold the observations that have been passed, and `newest` is the latest of them.
+    // The lists hold the firsthand points that have been passed, and `newest` dates them.
     invariant identical(values, rules.values_of(so_far)) and times == rules.times_of(so_far)
     invariant rules.is_newest(newest, so_far)
 
@@ -111,7 +111,7 @@ fn collect<T: Owned + Copy>(
   newest
 }
 
-// Adds the point to the two lists if it's an observation, and returns when that was made.
+// Adds the point to the two lists if it's firsthand, and returns when it was observed.
 fn collect_one<T: Owned + Copy>(
   point: Point<T>,
   edit values: List<T>,
@@ -123,8 +123,8 @@ fn collect_one<T: Owned + Copy>(
   at
 }
 
-spec fn observations<T: Owned + Copy>(points: [Point<T>]) -> [Point<T>] {
-  points.filter(point => point.reading is :observed(_, _))
+spec fn firsthand<T: Owned + Copy>(points: [Point<T>]) -> [Point<T>] {
+  points.filter(point => rules.is_firsthand(point))
 }
 
 proof fn only_the_slice_is_inside<T: Owned + Copy>(
@@ -139,7 +139,7 @@ proof fn only_the_slice_is_inside<T: Owned + Copy>(
     (start <= i < stop) == (from_time < points[i].time <= to_time)
   }
 
-  claim identical(rules.inside(points, from_time, to_time), observations(points[start..stop]))
+  claim identical(rules.inside(points, from_time, to_time), firsthand(points[start..stop]))
 
   if points.size > 0 {
     last = points.size - 1

@@ -1,4 +1,12 @@
 // The values that go into a series and come out of it, each marked with where it came from.
+//
+// There are four kinds of point, and the package uses these names for them throughout:
+// - An observation is :observed, at the point's own time.
+// - An aggregate is :observed too, but before the point's own time, which is called its stamp.
+// - A fill is :filled, with a value that came from other points.
+// - A gap is :missing.
+//
+// Observations and aggregates together are the firsthand points.
 
 // The times of the earliest and latest observations behind a value. They're equal unless the value
 // was interpolated.
@@ -48,7 +56,7 @@ pub fn Reading.as_fill<T: Owned + Copy>(self) -> Reading<T> {
   if self is :observed(value, at) { :filled(value, Sources { first: at, last: at }) } else { self }
 }
 
-// An observation can't be stamped before it was made, or looking back could reveal it early.
+// A value can't be stamped before it was observed, or looking back could reveal it early.
 pub data Point<T: Owned> { time: Int, reading: Reading<T> }
   where if reading is :observed(_, at) { at <= time } else { true }
 

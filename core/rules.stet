@@ -18,9 +18,15 @@ pub spec fn in_order<T: Owned>(points: [Point<T>]) -> Bool {
   }
 }
 
-// Whether each point was observed at its own time.
+pub spec fn is_observation<T: Owned>(point: Point<T>) -> Bool {
+  point.reading is :observed(_, at) and at == point.time
+}
+
+// Whether the point is an observation or an aggregate.
+pub spec fn is_firsthand<T: Owned>(point: Point<T>) -> Bool { point.reading is :observed(_, _) }
+
 pub spec fn are_observations<T: Owned>(points: [Point<T>]) -> Bool {
-  every point in points { point.reading is :observed(_, at) and at == point.time }
+  every point in points { is_observation(point) }
 }
 
 // Whether there's a value, and all that it came from was observed at or after `earliest`.
@@ -46,8 +52,8 @@ pub spec fn is_within<T: Owned>(reading: Reading<T>, time: Int, limit: Int) -> B
   comes_since(reading, time - limit) and comes_by(reading, time + limit)
 }
 
-// Whether `other` overtakes the point. An observation or an aggregate can overtake a fill, but only
-// a point that was observed at its own time can overtake an aggregate.
+// Whether `other` overtakes the point. Any firsthand point can overtake a fill, but only an
+// observation can overtake an aggregate.
 pub spec fn overtakes<T: Owned>(other: Point<T>, point: Point<T>) -> Bool {
   :observed(_, at) = other.reading else return false
   match point.reading {
@@ -166,8 +172,8 @@ pub spec fn reading_at<T: Owned + Copy>(
   }
 }
 
-// The last time up to `time` at which the point ends a dropout. An observation or an aggregate ends
-// one at its stamp, and a fill at each of its sources. Looking backward knows of no later point.
+// The last time up to `time` at which the point ends a dropout. A firsthand point ends one at its
+// stamp, and a fill at each of its sources. Looking backward knows of no later point.
 pub spec fn end_by<T: Owned>(point: Point<T>, time: Int, looks_backward: Bool) -> Int? {
   if looks_backward and point.time > time { return none }
   match point.reading {
@@ -259,12 +265,12 @@ pub spec fn reading_under_width<T: Owned + Copy>(
   }
 }
 
-// The observations that are stamped after `start` and up to `end`, in order.
+// The firsthand points that are stamped after `start` and up to `end`, in order.
 pub spec fn inside<T: Owned + Copy>(points: [Point<T>], start: Int, end: Int) -> [Point<T>] {
-  points.filter(point => start < point.time <= end and point.reading is :observed(_, _))
+  points.filter(point => start < point.time <= end and is_firsthand(point))
 }
 
-// The values of the points that are marked observed.
+// The values of the firsthand points.
 pub spec fn values_of<T: Owned + Copy>(points: [Point<T>]) -> [T] {
   claim result.size <= points.size
 
@@ -275,21 +281,19 @@ pub spec fn values_of<T: Owned + Copy>(points: [Point<T>]) -> [T] {
 
 pub spec fn times_of<T: Owned>(points: [Point<T>]) -> [Int] { points.map(point => point.time) }
 
-// When the newest of these observations was made, or none if there are none.
-pub spec fn is_newest<T: Owned>(newest: Int?, observations: [Point<T>]) -> Bool {
-  at = newest else return observations.size == 0
-  (every point in observations { comes_by(point.reading, at) })
-    and (any point in observations { comes_since(point.reading, at) })
+// Whether `newest` is the latest time that any of these points was observed, or none if there are
+// none.
+pub spec fn is_newest<T: Owned>(newest: Int?, firsthand: [Point<T>]) -> Bool {
+  at = newest else return firsthand.size == 0
+  (every point in firsthand { comes_by(point.reading, at) })
+    and (any point in firsthand { comes_since(point.reading, at) })
 }
 
-// Whether a summary of these observations is marked as it should be.
-pub spec fn marks_summary<T: Owned, R: Owned>(
-  reading: Reading<R>,
-  observations: [Point<T>],
-) -> Bool {
+// Whether a summary of these points is marked as it should be.
+pub spec fn marks_summary<T: Owned, R: Owned>(reading: Reading<R>, firsthand: [Point<T>]) -> Bool {
   match reading {
-    :observed(_, at) => is_newest(at, observations)
+    :observed(_, at) => is_newest(at, firsthand)
     :filled(_, _) => false
-    :missing => is_newest(none, observations)
+    :missing => is_newest(none, firsthand)
   }
 }

@@ -187,7 +187,7 @@ fn dropouts_between_sources(size: Size) {
   }
 }
 
-// `expected` is how many observations the grid covers.
+// `expected` is how many firsthand points the grid covers.
 fn measure_aggregate(shape: Str, size: Int, series: Series<F64>, grid: Grid, expected: Int) {
   measure("aggregate, {shape}", size, expected, () => {
     counts = series.aggregate(grid, (values, _) => values.count(value => value == 1.0))

@@ -6,15 +6,15 @@ import ./helpers { all_methods }
 pub type Tick = Int where -12 <= it <= 12
 pub type Limit = Int where 0 <= it <= 12
 
-pub type Entry = measured(Tick) | empty(Tick) | summary(Tick, Limit) | fill(Tick, Tick, Limit)
+pub type Entry = observation(Tick) | gap(Tick) | aggregate(Tick, Limit) | fill(Tick, Tick, Limit)
 
 // Unsorted points of every kind. Each has a different value, so that an answer shows which was
 // used.
 pub fn points_of(entries: [Entry]) -> List<Point<Int>> {
   List.filled_by(entries.size, i => match entries[i] {
-    :measured(time) => Point { time, reading: :observed(100 * i, time) }
-    :empty(time) => Point { time, reading: :missing }
-    :summary(time, age) => Point { time, reading: :observed(100 * i, time - age) }
+    :observation(time) => Point { time, reading: :observed(100 * i, time) }
+    :gap(time) => Point { time, reading: :missing }
+    :aggregate(time, age) => Point { time, reading: :observed(100 * i, time - age) }
     :fill(time, first, width) => Point {
       time,
       reading: :filled(100 * i, Sources { first, last: first + width }),
@@ -22,16 +22,16 @@ pub fn points_of(entries: [Entry]) -> List<Point<Int>> {
   })
 }
 
-data Known { time: Int, value: Int, first: Int, last: Int, is_observed: Bool }
+data Known { time: Int, value: Int, first: Int, last: Int, is_firsthand: Bool }
 
 fn known_of(points: [Point<Int>]) -> List<Known> {
   var known = List<Known>()
   for Point { time, reading } in points {
     match reading {
       :observed(value, at) =>
-        known.push(Known { time, value, first: at, last: at, is_observed: true })
+        known.push(Known { time, value, first: at, last: at, is_firsthand: true })
       :filled(value, Sources { first, last }) =>
-        known.push(Known { time, value, first, last, is_observed: false })
+        known.push(Known { time, value, first, last, is_firsthand: false })
       :missing => {}
     }
   }
@@ -40,8 +40,8 @@ fn known_of(points: [Point<Int>]) -> List<Known> {
 }
 
 fn overtakes(other: Known, known: Known) -> Bool {
-  if not other.is_observed { return false }
-  if known.is_observed {
+  if not other.is_firsthand { return false }
+  if known.is_firsthand {
     return other.last == other.time and known.last < other.time <= known.time
   }
 
@@ -61,7 +61,7 @@ fn if_fresh(found: Known?, time: Int, limit: Int) -> Known? {
 
 fn moved(found: Known?, time: Int) -> Reading<Int> {
   known = found else return :missing
-  if known.is_observed and known.time == time { return :observed(known.value, known.last) }
+  if known.is_firsthand and known.time == time { return :observed(known.value, known.last) }
   :filled(known.value, Sources { first: known.first, last: known.last })
 }
 
@@ -77,7 +77,7 @@ fn looked_up(
   reach = if method is :previous | :next { 0 } else { limit }
   before = if_fresh(known.last_where(k => k.time <= time and k.last <= time + reach), time, limit)
   later = known.filter(k => k.time >= time and k.first >= time - limit)
-  after = if_fresh(later.first_where(k => k.is_observed or k.first >= time - reach), time, limit)
+  after = if_fresh(later.first_where(k => k.is_firsthand or k.first >= time - reach), time, limit)
   match method {
     :previous => moved(before, time)
     :next => moved(after, time)
