@@ -1,6 +1,6 @@
 // Finds the fills and aggregates that have been overtaken, which lookups pass over.
 import ../timealign { Series }
-import ./point { Point }
+import ./point { Point, Sources }
 import ./rules
 
 // A series' points, and which of them are overtaken. That takes a pass over them all, so it's put
@@ -45,116 +45,106 @@ pub spec fn are_marks_of<T: Owned>(marks: [Bool], points: [Point<T>]) -> Bool {
     and (every k in 0..points.size { marks[k] == rules.is_overtaken(points, points[k]) })
 }
 
+// For each point, whether it's overtaken. Fills and aggregates each have their own rule, and a
+// cursor that only moves forward, so no point is passed more than once for each rule.
 pub fn mark_overtaken<T: Owned>(series: Series<T>) -> List<Bool> {
   claim are_marks_of(result, series.points)
 
   points = series.points
   var marks = List.filled(points.size, false)
-
-  // The last stamp of the observations and aggregates that have been passed, and the latest time
-  // that any was observed. An aggregate may have been observed before one that's stamped earlier.
-  // `observed` is the last time of those that were observed at their own.
-  var behind: Int? = none, newest: Int? = none, observed: Int? = none
+  var fills = FillCursor { series }, aggregates = AggregateCursor { series }
   for k, point in points {
-    // The points that have been passed are marked if an earlier one overtakes them.
+    // The points that have been passed have their marks, and neither cursor is beyond the next.
     invariant every i in 0..points.size {
-      marks[i] == (i < k and any j in 0..i { rules.overtakes(points[j], points[i]) })
+      marks[i] == (i < k and rules.is_overtaken(points, points[i]))
     }
 
-    invariant if behind is some(time) {
-      any j in 0..k {
-        points[j].reading is :observed(_, _) and points[j].time == time
-      }
-    }
-
-    invariant every j in 0..k {
-      if points[j].reading is :observed(_, _) { behind is some(time) and time >= points[j].time }
-    }
-
-    invariant if newest is some(time) {
-      any j in 0..k { points[j].reading is :observed(_, at) and at == time }
-    }
-
-    invariant every j in 0..k {
-      if points[j].reading is :observed(_, at) { newest is some(time) and time >= at }
-    }
-
-    invariant if observed is some(time) {
-      any j in 0..k { is_observed_at(points[j], time) }
-    }
-
-    invariant every j in 0..k {
-      if is_observed_at(points[j], points[j].time) {
-        observed is some(time) and time >= points[j].time
-      }
+    invariant if k < points.size {
+      fills.can_answer(points[k].time) and aggregates.can_answer(points[k].time)
     }
 
     match point.reading {
-      :observed(_, at) => {
-        behind = point.time
-        newest = max(at, newest else at)
-        if at == point.time {
-          observed = at
-        } else {
-          marks[k] = observed is some(time) and time > at
-        }
-      }
-      :filled(_, sources) =>
-        marks[k] = behind == point.time or (newest is some(at) and at > sources.first)
-      :missing => {}
-    }
-  }
-
-  // Coming from the other end, only the closest stamp and the closest observation matter.
-  var ahead: Int? = none, observed_ahead: Int? = none
-  for k, point in reverse points {
-    // The points that are left keep their marks from the first pass.
-    invariant every i in 0..k {
-      marks[i] == any j in 0..i { rules.overtakes(points[j], points[i]) }
-    }
-
-    // Those that have been passed are now marked if any point overtakes them.
-    invariant every i in k..points.size { marks[i] == rules.is_overtaken(points, points[i]) }
-    invariant if ahead is some(time) {
-      any j in k..points.size {
-        points[j].reading is :observed(_, _) and points[j].time == time
-      }
-    }
-
-    invariant every j in k..points.size {
-      if points[j].reading is :observed(_, _) { ahead is some(time) and time <= points[j].time }
-    }
-
-    invariant if observed_ahead is some(time) {
-      any j in k..points.size { is_observed_at(points[j], time) }
-    }
-
-    invariant every j in k..points.size {
-      if is_observed_at(points[j], points[j].time) {
-        observed_ahead is some(time) and time <= points[j].time
-      }
-    }
-
-    match point.reading {
-      :observed(_, at) => {
-        ahead = point.time
-        if at == point.time {
-          observed_ahead = at
-        } else if observed_ahead == point.time {
-          marks[k] = true
-        }
-      }
-      :filled(_, sources) => if ahead is some(time)
-          and (time == point.time or time < sources.last) {
-        marks[k] = true
-      }
-      :missing => {}
+      :filled(_, sources) => marks[k] = fills.is_overtaken(point.time, sources)
+      :observed(_, at) if at < point.time => marks[k] = aggregates.is_overtaken(point.time, at)
+      :observed(_, _) | :missing => {}
     }
   }
 
   marks
 }
 
-spec fn is_observed_at<T: Owned>(point: Point<T>, time: Int) -> Bool {
-  point.time == time and point.reading is :observed(_, at) and at == time
+// Applies the rule for fills, which any firsthand point can overtake. `newest` is the latest time
+// that any of the points that it has passed was observed. That needn't be the last one's, since an
+// aggregate may have been observed before a point that's stamped earlier.
+type FillCursor<T: Owned> { series: read Series<T>, passed: Size = 0, newest: Int? = none }
+  claim @passed <= @series.points.size
+  claim if @newest is some(time) {
+    any i in 0..@passed { @series.points[i].reading is :observed(_, at) and at == time }
+  }
+
+  claim every i in 0..@passed {
+    if @series.points[i].reading is :observed(_, at) { @newest is some(time) and time >= at }
+  }
+
+spec fn FillCursor.can_answer(self, time: Int) -> Bool {
+  every i in 0..@passed {
+    if rules.is_firsthand(@series.points[i]) { @series.points[i].time < time }
+  }
+}
+
+// Whether a fill at `time` is overtaken. This moves to the first firsthand point from `time` on,
+// since if any of those overtakes the fill, that one does.
+fn FillCursor.is_overtaken(edit self, time: Int, sources: Sources) -> Bool {
+  claim if (old self).can_answer(time) {
+    @can_answer(time)
+      and result == any other in @series.points { rules.overtakes_fill(other, time, sources) }
+  }
+
+  while @series.points.get(@passed) is some(point) {
+    if point.reading is :observed(_, at) {
+      if point.time >= time { break }
+      @newest = max(at, @newest else at)
+    }
+
+    @passed += 1
+  }
+
+  if @newest is some(at) and at > sources.first { return true }
+  @series.points.get(@passed) is some(ahead) and (ahead.time == time or ahead.time < sources.last)
+}
+
+// Applies the rule for aggregates, which only an observation can overtake. `latest` is the time of
+// the last observation that it has passed.
+type AggregateCursor<T: Owned> { series: read Series<T>, passed: Size = 0, latest: Int? = none }
+  claim @passed <= @series.points.size
+  claim if @latest is some(time) {
+    any i in 0..@passed {
+      rules.is_observation(@series.points[i]) and @series.points[i].time == time
+    }
+  }
+
+  claim every i in 0..@passed {
+    if rules.is_observation(@series.points[i]) {
+      @latest is some(time) and time >= @series.points[i].time
+    }
+  }
+
+spec fn AggregateCursor.can_answer(self, stamp: Int) -> Bool {
+  every i in 0..@passed { @series.points[i].time <= stamp }
+}
+
+// Whether an aggregate is overtaken, given its stamp and the time of its newest observation. This
+// moves past all of the points up to the stamp.
+fn AggregateCursor.is_overtaken(edit self, stamp: Int, newest: Int) -> Bool {
+  claim if (old self).can_answer(stamp) {
+    @can_answer(stamp)
+      and result == any other in @series.points { rules.overtakes_aggregate(other, stamp, newest) }
+  }
+
+  while @series.points.get(@passed) is some(point) and point.time <= stamp {
+    if point.reading is :observed(_, at) and at == point.time { @latest = at }
+    @passed += 1
+  }
+
+  @latest is some(time) and time > newest
 }

@@ -52,15 +52,24 @@ pub spec fn is_within<T: Owned>(reading: Reading<T>, time: Int, limit: Int) -> B
   comes_since(reading, time - limit) and comes_by(reading, time + limit)
 }
 
-// Whether `other` overtakes the point. Any firsthand point can overtake a fill, but only an
-// observation can overtake an aggregate.
-pub spec fn overtakes<T: Owned>(other: Point<T>, point: Point<T>) -> Bool {
+// Whether `other` overtakes a fill at `time`, which any firsthand point may.
+pub spec fn overtakes_fill<T: Owned>(other: Point<T>, time: Int, sources: Sources) -> Bool {
   :observed(_, at) = other.reading else return false
+  other.time == time
+    or (other.time < time and at > sources.first)
+    or (time < other.time < sources.last)
+}
+
+// Whether `other` overtakes an aggregate, which only an observation may.
+pub spec fn overtakes_aggregate<T: Owned>(other: Point<T>, stamp: Int, newest: Int) -> Bool {
+  is_observation(other) and newest < other.time <= stamp
+}
+
+// Nothing overtakes an observation, since there's no room between its `newest` and its stamp.
+pub spec fn overtakes<T: Owned>(other: Point<T>, point: Point<T>) -> Bool {
   match point.reading {
-    :observed(_, newest) => at == other.time and newest < at <= point.time
-    :filled(_, sources) => other.time == point.time
-      or (other.time < point.time and at > sources.first)
-      or (point.time < other.time < sources.last)
+    :observed(_, newest) => overtakes_aggregate(other, point.time, newest)
+    :filled(_, sources) => overtakes_fill(other, point.time, sources)
     :missing => false
   }
 }
