@@ -25,7 +25,7 @@ pub fn columns_at<T: Owned + Copy>(
   points = series.points
   is_overtaken = overtaken.mark_overtaken(series)
   limits = queries.map(query => limit_of(query.max_age))
-  reaches = queries.map(query => reach_of(query.method, query.max_age))
+  reaches = List.filled_by(queries.size, j => reach_of(queries[j].method, limits[j]))
   before = find_all_before(series, is_overtaken, times, reaches)
 
   // A fill and an aggregate may be different distances behind the time, so each has its own search.
@@ -134,7 +134,7 @@ spec fn are_sides<T: Owned>(
   time: Int,
   query: Query<T>,
 ) -> Bool {
-  reach = reach_of(query.method, query.max_age)
+  reach = reach_of(query.method, limit_of(query.max_age))
   before == points.find_last_where(point => rules.precedes(points, point, time, reach))
     and after == points.find_where(
       point => rules.follows(points, point, time, reach, limit_of(query.max_age))

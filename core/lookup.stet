@@ -53,28 +53,27 @@ fn points_at<T: Owned + Copy>(
   _ = Method<T>.interpolate(keep_earlier)
 
   limit = limit_of(max_age)
-  reach = reach_of(method, max_age)
   points = series.points
   var candidates = Candidates.new(series)
   match method {
     :previous => {
-      before = find_before(edit candidates, times, reach, limit)
+      before = find_before(edit candidates, times, reach_of(method, limit), limit)
       List.filled_by(times.size, k => carry(pick(points, before[k]), times[k]))
     }
     :next => {
-      after = find_after(edit candidates, times, reach, limit)
+      after = find_after(edit candidates, times, reach_of(method, limit), limit)
       List.filled_by(times.size, k => carry(pick(points, after[k]), times[k]))
     }
     :nearest => {
-      before = find_before(edit candidates, times, reach, limit)
-      after = find_after(edit candidates, times, reach, limit)
+      before = find_before(edit candidates, times, reach_of(method, limit), limit)
+      after = find_after(edit candidates, times, reach_of(method, limit), limit)
       List.filled_by(times.size, k => {
         nearest(pick(points, before[k]), pick(points, after[k]), times[k])
       })
     }
     :interpolate(blend) => {
-      before = find_before(edit candidates, times, reach, limit)
-      after = find_after(edit candidates, times, reach, limit)
+      before = find_before(edit candidates, times, reach_of(method, limit), limit)
+      after = find_after(edit candidates, times, reach_of(method, limit), limit)
       List.filled_by(
         times.size,
         k => interpolate(pick(points, before[k]), pick(points, after[k]), times[k], blend),
@@ -169,9 +168,10 @@ fn limit_of(max_age: MaxAge?) -> i128 {
   if max_age is some(age) { age } else { 1 << 64 }
 }
 
-// How far on the other side of the time a fill's sources may be, as rules.stet explains.
-fn reach_of<T: Owned>(method: Method<T>, max_age: MaxAge?) -> i128 {
-  if method is :previous | :next { 0 } else { limit_of(max_age) }
+// How far on the other side of the time a fill's sources may be, as rules.stet explains. A
+// search asks this once its method is known, so that it's compiled to a constant where it can be.
+inline fn reach_of<T: Owned>(method: Method<T>, limit: i128) -> i128 {
+  if method is :previous | :next { 0 } else { limit }
 }
 
 // For each time, the position of the last point at or before it that has a value, or none if that

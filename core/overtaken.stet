@@ -51,8 +51,8 @@ pub fn mark_overtaken<T: Owned>(series: Series<T>) -> List<Bool> {
   claim are_marks_of(result, series.points)
 
   points = series.points
+  var fills = FillCursor { points }, aggregates = AggregateCursor { points }
   var marks = List.filled(points.size, false)
-  var fills = FillCursor { series }, aggregates = AggregateCursor { series }
   for k, point in points {
     // The points that have been passed have their marks, and neither cursor is beyond the next.
     invariant every i in 0..points.size {
@@ -73,64 +73,60 @@ pub fn mark_overtaken<T: Owned>(series: Series<T>) -> List<Bool> {
   marks
 }
 
+// The time that a cursor starts with. It's later than no other, so it can't overtake anything.
+const long_ago = Int.min_value()
+
 // Applies the rule for fills, which any firsthand point can overtake. `newest` is the latest time
 // that any of the points that it has passed was observed. That needn't be the last one's, since an
 // aggregate may have been observed before a point that's stamped earlier.
-type FillCursor<T: Owned> { series: read Series<T>, passed: Size = 0, newest: Int? = none }
-  claim @passed <= @series.points.size
-  claim if @newest is some(time) {
-    any i in 0..@passed { @series.points[i].reading is :observed(_, at) and at == time }
-  }
-
+type FillCursor<T: Owned> { points: [Point<T>], passed: Size = 0, newest: Int = long_ago }
+  claim rules.in_order(@points) and @passed <= @points.size
+  claim @newest == long_ago
+    or any i in 0..@passed { @points[i].reading is :observed(_, at) and at == @newest }
   claim every i in 0..@passed {
-    if @series.points[i].reading is :observed(_, at) { @newest is some(time) and time >= at }
+    if @points[i].reading is :observed(_, at) { at <= @newest }
   }
 
 spec fn FillCursor.can_answer(self, time: Int) -> Bool {
   every i in 0..@passed {
-    if rules.is_firsthand(@series.points[i]) { @series.points[i].time < time }
+    if rules.is_firsthand(@points[i]) { @points[i].time < time }
   }
 }
 
-// Whether a fill at `time` is overtaken. This moves to the first firsthand point from `time` on,
+// Whether a fill at `time` is overtaken. This stops at the first firsthand point from `time` on,
 // since if any of those overtakes the fill, that one does.
 fn FillCursor.is_overtaken(edit self, time: Int, sources: Sources) -> Bool {
   claim if (old self).can_answer(time) {
     @can_answer(time)
-      and result == any other in @series.points { rules.overtakes_fill(other, time, sources) }
+      and result == any other in @points { rules.overtakes_fill(other, time, sources) }
   }
 
-  while @series.points.get(@passed) is some(point) {
-    if point.reading is :observed(_, at) {
-      if point.time >= time { break }
-      @newest = max(at, @newest else at)
+  while @points.get(@passed) is some(other) {
+    if other.reading is :observed(_, at) {
+      if other.time == time or time < other.time < sources.last { return true }
+      if other.time > time { break }
+      @newest = max(at, @newest)
     }
 
     @passed += 1
   }
 
-  if @newest is some(at) and at > sources.first { return true }
-  @series.points.get(@passed) is some(ahead) and (ahead.time == time or ahead.time < sources.last)
+  @newest > sources.first
 }
 
 // Applies the rule for aggregates, which only an observation can overtake. `latest` is the time of
 // the last observation that it has passed.
-type AggregateCursor<T: Owned> { series: read Series<T>, passed: Size = 0, latest: Int? = none }
-  claim @passed <= @series.points.size
-  claim if @latest is some(time) {
-    any i in 0..@passed {
-      rules.is_observation(@series.points[i]) and @series.points[i].time == time
-    }
+type AggregateCursor<T: Owned> { points: [Point<T>], passed: Size = 0, latest: Int = long_ago }
+  claim rules.in_order(@points) and @passed <= @points.size
+  claim @latest == long_ago or any i in 0..@passed {
+    rules.is_observation(@points[i]) and @points[i].time == @latest
   }
-
   claim every i in 0..@passed {
-    if rules.is_observation(@series.points[i]) {
-      @latest is some(time) and time >= @series.points[i].time
-    }
+    if rules.is_observation(@points[i]) { @points[i].time <= @latest }
   }
 
 spec fn AggregateCursor.can_answer(self, stamp: Int) -> Bool {
-  every i in 0..@passed { @series.points[i].time <= stamp }
+  every i in 0..@passed { @points[i].time <= stamp }
 }
 
 // Whether an aggregate is overtaken, given its stamp and the time of its newest observation. This
@@ -138,13 +134,13 @@ spec fn AggregateCursor.can_answer(self, stamp: Int) -> Bool {
 fn AggregateCursor.is_overtaken(edit self, stamp: Int, newest: Int) -> Bool {
   claim if (old self).can_answer(stamp) {
     @can_answer(stamp)
-      and result == any other in @series.points { rules.overtakes_aggregate(other, stamp, newest) }
+      and result == any other in @points { rules.overtakes_aggregate(other, stamp, newest) }
   }
 
-  while @series.points.get(@passed) is some(point) and point.time <= stamp {
-    if point.reading is :observed(_, at) and at == point.time { @latest = at }
+  while @points.get(@passed) is some(other) and other.time <= stamp {
+    if other.reading is :observed(_, at) and at == other.time { @latest = at }
     @passed += 1
   }
 
-  @latest is some(time) and time > newest
+  @latest > newest
 }
