@@ -5,6 +5,7 @@
 pub module
 
 part keyed
+part core/per_key
 
 import ./core/dropouts
 import ./core/grid as grids
