@@ -249,14 +249,14 @@ The proofs are for series of Ints, with Ints as keys. Other types run the same c
   times described above, in that order, and each reading is the one that the rules give from that key's
   points (core/keyed_rules.stet).
 
-**Looking backward never sees the future** (proved.stet)
+**Looking backward never sees the future** (proved/futures.stet)
 - Take any chain of `aggregate` and of `join`, `resample` and `fill` by `:previous`, with any limits. Adding
   or changing later points in your list, sorted or not, never alters its result for an earlier time. The
   chain has to keep the same grids and items, and your summary has to depend only on its arguments.
 - In one call, by any method, the answer for a time doesn't depend on your other items, or on where the
   grid ends.
 
-**Which value you get, and how old it is** (proved.stet)
+**Which value you get, and how old it is** (proved/)
 
 The first four are about the values that `join`, `resample` and `fill` look up. `fill` looks up only the
 gaps, so its result still holds any fill that you gave it, even one that's too old or overtaken.
@@ -278,14 +278,14 @@ gaps, so its result still holds any fill that you gave it, even one that's too o
   ends, and an aggregate is dated by its newest observation. For chains, that's proved for a series whose
   values are their times, with the largest as each summary.
 
-**Dropouts** (proved_dropouts.stet)
+**Dropouts** (proved/dropouts.stet)
 - A `max_width` only ever turns an answer into missing, and never at the time of an observation or an
   aggregate. `fill` still keeps every value that you had.
 - Between two ends, a dropout that's within `max_width` keeps all of its answers. In a wider one, gaps and
   grid times get missing. `:previous` keeps its answers up to `max_width` after any end whose point is
   stamped by then, and gives missing further into a dropout.
 
-**Keys** (proved_keyed.stet)
+**Keys** (proved/keys.stet)
 - One key's points never affect another's readings. Each reading that `join_keyed`, `table` or the keyed
   `fill` or `resample` looks up is the one that a series of only that key's points gives, under the same
   limits.
@@ -294,7 +294,7 @@ gaps, so its result still holds any fill that you gave it, even one that's too o
   for `join_keyed`, `fill`, `resample` and a table's columns by `:previous`. Your limits and your summary
   have to depend only on their arguments.
 
-**No panics** (proved.stet)
+**No panics** (proved/panics.stet)
 - `Series.new`, `join`, `resample`, `fill`, `aggregate`, their keyed versions and `table` never panic,
   given enough memory and limits that aren't negative. That's proved with one simple interpolation and
   one simple summary. Your own functions can still panic.

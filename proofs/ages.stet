@@ -1,5 +1,55 @@
-// Shows that each call of a chain keeps a clock's readings within their sources.
+// Shows that each call of a chain keeps each value with its sources, and a clock's readings within
+// theirs.
 part of proved
+
+proof fn step_keeps_sources(series: Series<Int>, step: Step) {
+  require only_moves_values(step)
+  claim if apply(series, step) returns next {
+    every each in next.points { is_from(each.reading, series.points) }
+  }
+
+  match step {
+    :fill(method, max_age, max_width) => fill_keeps_sources(series, method, max_age, max_width)
+    :resample(_, method, max_age, max_width) => lookups_keep_sources(series.points, method, max_age)
+    :join(times, method, max_age) => join_keeps_sources(series, times, method, max_age)
+    :aggregate(_, _) => {}
+  }
+}
+
+proof fn fill_keeps_sources(
+  series: Series<Int>,
+  method: Method<Int>,
+  max_age: MaxAge?,
+  max_width: MaxWidth?,
+) {
+  require method is not :interpolate(_)
+  claim if series.fill(method, max_age, max_width) returns next {
+    every each in next.points { is_from(each.reading, series.points) }
+  }
+}
+
+proof fn join_keeps_sources(
+  series: Series<Int>,
+  times: [Int],
+  method: Method<Int>,
+  max_age: MaxAge?,
+) {
+  require method is not :interpolate(_)
+  claim if joined(times, series, method, max_age) returns rows {
+    every each in Series.new(rows).points { is_from(each.reading, series.points) }
+  }
+
+  prove if joined(times, series, method, max_age) returns rows {
+    every each in rows { is_from(each.reading, series.points) }
+  }
+}
+
+proof fn lookups_keep_sources(points: [Point<Int>], method: Method<Int>, max_age: MaxAge?) {
+  require method is not :interpolate(_)
+  claim every time: Int {
+    is_from(rules.reading_at(points, time, method, max_age), points)
+  }
+}
 
 proof fn step_shows_ages(series: Series<Int>, step: Step) {
   require all_show_their_age(series.points), blends_between(step)

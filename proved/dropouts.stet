@@ -1,4 +1,4 @@
-// The harms that a width limit could add, proved of the package's real calls.
+// A width limit empties the long dropouts, and changes nothing else.
 part of proved
 
 spec fn has_firsthand_at(points: [Point<Int>], time: Int) -> Bool {
