@@ -1,103 +1,55 @@
-// Shows that later points, under any keys, change neither a key's earlier readings nor the earlier
-// slots.
+// Shows that a keyed call depends only on the past. For each key's readings, that follows from the
+// lemmas in futures.stet. What's new here is that later keys don't change the earlier slots.
 part of proved
 
-proof fn points_of_is_a_filter(stream: [KeyedPoint<Int, Int>], key: Int) {
-  claim keyed_rules.points_of(stream, key)
-    == stream.filter(each => each.key == key).map(each => each.point)
+proof fn past_of_a_key(stream: [KeyedPoint<Int, Int>], key: Int, now: Int) {
+  claim past(keyed_rules.points_of(stream, key), now)
+    == keyed_rules.points_of(keyed_past(stream, now), key)
 
-  if stream.size > 0 { points_of_is_a_filter(stream[..stream.size - 1], key) }
+  if stream.size > 0 { past_of_a_key(stream[..stream.size - 1], key, now) }
 }
 
-// How many points are left when the later ones at the end are dropped.
-spec fn known_count(stream: [KeyedPoint<Int, Int>], now: Int) -> Int {
-  claim 0 <= result <= stream.size
-  claim result == 0 or stream[result - 1].point.time <= now
-  claim every i in result..stream.size { stream[i].point.time > now }
-
-  last = stream.last() else return 0
-  if last.point.time <= now { stream.size } else { known_count(stream[..stream.size - 1], now) }
-}
-
-spec fn known_part(stream: [KeyedPoint<Int, Int>], now: Int) -> [KeyedPoint<Int, Int>] {
-  stream[..known_count(stream, now)]
-}
-
-proof fn known_parts_are_equal(a: [KeyedPoint<Int, Int>], b: [KeyedPoint<Int, Int>], now: Int) {
-  require keyed_rules.in_order(a), keyed_rules.in_order(b), streams_agree(a, b, now)
-  claim known_part(a, now) == known_part(b, now)
-}
-
-proof fn known_points_come_first(stream: [KeyedPoint<Int, Int>], key: Int, now: Int) {
-  spec all = keyed_rules.points_of(stream, key)
-  spec earlier = keyed_rules.points_of(known_part(stream, now), key)
-  claim earlier.size <= all.size and earlier == all[..earlier.size]
-  claim every i in earlier.size..all.size { all[i].time > now }
-
-  if stream.last() is some(last) and last.point.time > now {
-    known_points_come_first(stream[..stream.size - 1], key, now)
+proof fn key_is_in_order(stream: [KeyedPoint<Int, Int>], key: Int) {
+  require keyed_rules.in_order(stream)
+  claim rules.in_order(keyed_rules.points_of(stream, key))
+  claim every point in keyed_rules.points_of(stream, key) {
+    stream.last() is some(last) and point.time <= last.point.time
   }
-}
 
-proof fn previous_needs_only_the_start(
-  points: [Point<Int>],
-  start: [Point<Int>],
-  now: Int,
-  time: Int,
-  max_age: Int?,
-) {
-  require start.size <= points.size, start == points[..start.size], time <= now
-  require every i in start.size..points.size { points[i].time > now }
-  claim rules.reading_at(points, time, :previous, max_age)
-    == rules.reading_at(start, time, :previous, max_age)
+  if stream.size > 0 { key_is_in_order(stream[..stream.size - 1], key) }
 }
 
 proof fn keyed_lookups_agree(a: [KeyedPoint<Int, Int>], b: [KeyedPoint<Int, Int>], now: Int) {
-  require keyed_rules.in_order(a), keyed_rules.in_order(b), streams_agree(a, b, now)
-  claim every key: Int, time: Int, max_age: MaxAge? {
+  require keyed_rules.in_order(a), keyed_rules.in_order(b), keyed_past(a, now) == keyed_past(b, now)
+  claim every key: Int, time: Int {
     if time <= now {
-      keyed_rules.key_reading(a, key, time, :previous, max_age, none)
-        == keyed_rules.key_reading(b, key, time, :previous, max_age, none)
+      previous_agrees(keyed_rules.points_of(a, key), keyed_rules.points_of(b, key), time)
     }
   } by {
-    known_parts_are_equal(a, b, now)
-    known_points_come_first(a, key, now)
-    known_points_come_first(b, key, now)
-    start = keyed_rules.points_of(known_part(a, now), key)
-    previous_needs_only_the_start(keyed_rules.points_of(a, key), start, now, time, max_age)
-    previous_needs_only_the_start(keyed_rules.points_of(b, key), start, now, time, max_age)
+    key_is_in_order(a, key)
+    key_is_in_order(b, key)
+    past_of_a_key(a, key, now)
+    past_of_a_key(b, key, now)
+    lookups_agree(keyed_rules.points_of(a, key), keyed_rules.points_of(b, key), now)
   }
 }
 
-proof fn width_needs_only_the_start(
-  points: [Point<Int>],
-  start: [Point<Int>],
-  time: Int,
-  limit: Int,
+proof fn keyed_intervals_agree(
+  a: [KeyedPoint<Int, Int>],
+  b: [KeyedPoint<Int, Int>],
+  now: Int,
+  step: Int,
 ) {
-  require start.size <= points.size, start == points[..start.size]
-  require every i in start.size..points.size { points[i].time > time }
-  claim rules.is_too_wide(points, time, true, limit) == rules.is_too_wide(start, time, true, limit)
-}
-
-proof fn keyed_widths_agree(a: [KeyedPoint<Int, Int>], b: [KeyedPoint<Int, Int>], now: Int) {
-  require keyed_rules.in_order(a), keyed_rules.in_order(b), streams_agree(a, b, now)
-  claim every key: Int, time: Int, limit: Int {
-    if time <= now {
-      rules.is_too_wide(keyed_rules.points_of(a, key), time, true, limit)
-        == rules.is_too_wide(keyed_rules.points_of(b, key), time, true, limit)
+  require keyed_past(a, now) == keyed_past(b, now)
+  claim every key: Int, end: Int {
+    if end <= now {
+      rules.inside(keyed_rules.points_of(a, key), end - step, end)
+        == rules.inside(keyed_rules.points_of(b, key), end - step, end)
     }
   } by {
-    known_parts_are_equal(a, b, now)
-    known_points_come_first(a, key, now)
-    known_points_come_first(b, key, now)
-    start = keyed_rules.points_of(known_part(a, now), key)
-
-    // One stream's width depends only on its start.
-    width_needs_only_the_start(keyed_rules.points_of(a, key), start, time, limit)
-
-    // The other stream has the same start, so it gives the same width.
-    width_needs_only_the_start(keyed_rules.points_of(b, key), start, time, limit)
+    past_of_a_key(a, key, now)
+    past_of_a_key(b, key, now)
+    intervals_agree(keyed_rules.points_of(a, key), keyed_rules.points_of(b, key), now, step)
   }
 }
 
@@ -112,8 +64,8 @@ proof fn keys_have_points(stream: [KeyedPoint<Int, Int>], key: Int) {
 }
 
 proof fn later_keys_are_not_due(stream: [KeyedPoint<Int, Int>], now: Int, time: Int) {
-  require time <= now
-  claim due_keys(stream, time) == due_keys(known_part(stream, now), time)
+  require keyed_rules.in_order(stream), time <= now
+  claim due_keys(stream, time) == due_keys(keyed_past(stream, now), time)
 
   if stream.last() is some(last) and last.point.time > now {
     rest = stream[..stream.size - 1]
@@ -125,6 +77,8 @@ proof fn later_keys_are_not_due(stream: [KeyedPoint<Int, Int>], now: Int, time: 
       key => keyed_rules.is_due(rest, key, time, true),
     )
     prove due_keys(stream, time) == due_keys(rest, time)
+  } else {
+    filter_all(stream, each => each.point.time <= now)
   }
 }
 
@@ -135,7 +89,7 @@ proof fn slots_agree(
   grid: Grid,
   count: Int,
 ) {
-  require known_part(a, now) == known_part(b, now)
+  require keyed_rules.in_order(a), keyed_rules.in_order(b), keyed_past(a, now) == keyed_past(b, now)
 
   spec left = keyed_rules.slots(a, grid, count, true)
   spec right = keyed_rules.slots(b, grid, count, true)
@@ -152,7 +106,30 @@ proof fn slots_agree(
   }
 }
 
-proof fn resamplings_agree(
+proof fn keyed_fills_agree(
+  a: KeyedSeries<Int, Int>,
+  b: KeyedSeries<Int, Int>,
+  now: Int,
+  limits: Map<Int, MaxAge>,
+  widths: Map<Int, MaxWidth>,
+) {
+  require keyed_past(a.stream, now) == keyed_past(b.stream, now)
+  claim if filled_in(a, :previous, limits, widths) returns left {
+    if filled_in(b, :previous, limits, widths) returns right {
+      keyed_past(left.stream, now) == keyed_past(right.stream, now)
+    }
+  }
+
+  keyed_lookups_agree(a.stream, b.stream, now)
+  filter_is_the_start(a.stream, each => each.point.time <= now)
+  filter_is_the_start(b.stream, each => each.point.time <= now)
+  if filled_in(a, :previous, limits, widths) returns left
+      and filled_in(b, :previous, limits, widths) returns right {
+    filters_agree(left.stream, right.stream, each => each.point.time <= now)
+  }
+}
+
+proof fn keyed_resamplings_agree(
   a: KeyedSeries<Int, Int>,
   b: KeyedSeries<Int, Int>,
   now: Int,
@@ -160,59 +137,40 @@ proof fn resamplings_agree(
   limits: Map<Int, MaxAge>,
   widths: Map<Int, MaxWidth>,
 ) {
-  require streams_agree(a.stream, b.stream, now)
+  require keyed_past(a.stream, now) == keyed_past(b.stream, now)
   claim if resampled(a, grid, :previous, limits, widths) returns left {
     if resampled(b, grid, :previous, limits, widths) returns right {
-      streams_agree(left.stream, right.stream, now)
+      keyed_past(left.stream, now) == keyed_past(right.stream, now)
     }
   }
 
-  // The earlier slots and readings both depend only on the part of the streams that they share.
-  known_parts_are_equal(a.stream, b.stream, now)
   slots_agree(a.stream, b.stream, now, grid, grid.size)
   slots_agree(b.stream, a.stream, now, grid, grid.size)
   keyed_lookups_agree(a.stream, b.stream, now)
-  keyed_widths_agree(a.stream, b.stream, now)
+  if resampled(a, grid, :previous, limits, widths) returns left
+      and resampled(b, grid, :previous, limits, widths) returns right {
+    filters_agree(left.stream, right.stream, each => each.point.time <= now)
+  }
 }
 
-proof fn summaries_agree(
+proof fn keyed_summaries_agree(
   a: KeyedSeries<Int, Int>,
   b: KeyedSeries<Int, Int>,
   now: Int,
   grid: Grid,
   summary: KeyedSummary,
 ) {
-  require streams_agree(a.stream, b.stream, now)
+  require keyed_past(a.stream, now) == keyed_past(b.stream, now)
   claim if summarized(a, grid, summary) returns left {
-    if summarized(b, grid, summary) returns right { streams_agree(left.stream, right.stream, now) }
+    if summarized(b, grid, summary) returns right {
+      keyed_past(left.stream, now) == keyed_past(right.stream, now)
+    }
   }
 
-  known_parts_are_equal(a.stream, b.stream, now)
   slots_agree(a.stream, b.stream, now, grid, grid.size)
   slots_agree(b.stream, a.stream, now, grid, grid.size)
-  prove every key: Int, end: Int {
-    if end <= now {
-      rules.inside(keyed_rules.points_of(a.stream, key), end - grid.step, end)
-        == rules.inside(keyed_rules.points_of(b.stream, key), end - grid.step, end)
-    }
-  } by {
-    only_known_points_are_inside(a.stream, key, now, end - grid.step, end)
-    only_known_points_are_inside(b.stream, key, now, end - grid.step, end)
-  }
-}
-
-proof fn only_known_points_are_inside(
-  stream: [KeyedPoint<Int, Int>],
-  key: Int,
-  now: Int,
-  start: Int,
-  end: Int,
-) {
-  require end <= now
-  claim rules.inside(keyed_rules.points_of(stream, key), start, end)
-    == rules.inside(keyed_rules.points_of(known_part(stream, now), key), start, end)
-
-  if stream.last() is some(last) and last.point.time > now {
-    only_known_points_are_inside(stream[..stream.size - 1], key, now, start, end)
+  keyed_intervals_agree(a.stream, b.stream, now, grid.step)
+  if summarized(a, grid, summary) returns left and summarized(b, grid, summary) returns right {
+    filters_agree(left.stream, right.stream, each => each.point.time <= now)
   }
 }

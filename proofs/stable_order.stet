@@ -3,14 +3,14 @@
 // time.
 part of proved
 
-// The position after the last point that's at or before `time`.
-spec fn cut(points: [Point<Int>], time: Int) -> Int {
+// Where an insertion puts a point at `time`, which is after the last one at or before it.
+spec fn place_for(points: [Point<Int>], time: Int) -> Int {
   claim 0 <= result <= points.size
   claim result == 0 or points[result - 1].time <= time
   claim every i in result..points.size { points[i].time > time }
 
   last = points.last() else return 0
-  if last.time <= time { points.size } else { cut(points[..points.size - 1], time) }
+  if last.time <= time { points.size } else { place_for(points[..points.size - 1], time) }
 }
 
 spec fn inserted<T: Exact>(items: [T], at: Int, item: T) -> [T] {
@@ -23,7 +23,7 @@ spec fn by_insertion(points: [Point<Int>]) -> [Point<Int>] {
 
   last = points.last() else return []
   earlier = by_insertion(points[..points.size - 1])
-  inserted(earlier, cut(earlier, last.time), last)
+  inserted(earlier, place_for(earlier, last.time), last)
 }
 
 // Where each point of `by_insertion(points)` was in `points`.
@@ -33,7 +33,7 @@ spec fn origins(points: [Point<Int>]) -> [Int] {
 
   last = points.last() else return []
   rest = points[..points.size - 1]
-  inserted(origins(rest), cut(by_insertion(rest), last.time), rest.size)
+  inserted(origins(rest), place_for(by_insertion(rest), last.time), rest.size)
 }
 
 proof fn insertion_sorts(points: [Point<Int>]) {
@@ -87,8 +87,8 @@ proof fn any_stable_sort_is_insertion(sorted: [Point<Int>], points: [Point<Int>]
 
 proof fn past_is_a_prefix(points: [Point<Int>], now: Int) {
   require rules.in_order(points)
-  claim past(points, now).size == cut(points, now)
-  claim identical(past(points, now), points[..cut(points, now)])
+  claim past(points, now).size == place_for(points, now)
+  claim identical(past(points, now), points[..place_for(points, now)])
 
   if points.size > 0 { past_is_a_prefix(points[..points.size - 1], now) }
 }
@@ -107,11 +107,11 @@ proof fn insertion_keeps_the_past(points: [Point<Int>], now: Int) {
 proof fn inserting_keeps_the_past(sorted: [Point<Int>], point: Point<Int>, now: Int) {
   require rules.in_order(sorted)
 
-  spec longer = inserted(sorted, cut(sorted, point.time), point)
+  spec longer = inserted(sorted, place_for(sorted, point.time), point)
   spec known = past(sorted, now)
   claim identical(
     past(longer, now),
-    if point.time <= now { inserted(known, cut(known, point.time), point) } else { known },
+    if point.time <= now { inserted(known, place_for(known, point.time), point) } else { known },
   )
 
   past_is_a_prefix(sorted, now)

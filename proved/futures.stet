@@ -1,9 +1,15 @@
-// Looking backward never sees the future.
+// Looking backward never sees the future. Each claim has the same shape: if two inputs have the
+// same `past`, so do the two results. Their later points may be anything.
 part of proved
 
 // The points up to and including `now`, in the order given.
-spec fn past(points: [Point<Int>], now: Int) -> [Point<Int>] {
+spec fn past<T: Owned + Copy>(points: [Point<T>], now: Int) -> [Point<T>] {
   points.filter(point => point.time <= now)
+}
+
+// The same for a keyed stream, so it has the keys and their order too.
+spec fn keyed_past(stream: [KeyedPoint<Int, Int>], now: Int) -> [KeyedPoint<Int, Int>] {
+  stream.filter(each => each.point.time <= now)
 }
 
 // The two lists may be in any order, and have any later points at any positions.
@@ -17,27 +23,18 @@ pub proof fn sorting_ignores_the_future(a: List<Point<Int>>, b: List<Point<Int>>
   sorting_keeps_the_past(Series.new(b).points, b, now)
 }
 
-// The two series share their first `shared` points, and everything else in them is after `now`.
-spec fn differ_only_later(a: Series<Int>, b: Series<Int>, shared: Size, now: Int) -> Bool {
-  shared <= a.points.size
-    and shared <= b.points.size
-    and (every i in 0..shared { a.points[i] == b.points[i] })
-    and (every i in shared..a.points.size { a.points[i].time > now })
-    and (every i in shared..b.points.size { b.points[i].time > now })
-}
-
 pub proof fn previous_ignores_the_future(
   a: Series<Int>,
   b: Series<Int>,
-  shared: Size,
   now: Int,
   max_age: MaxAge?,
   max_width: MaxWidth?,
   times: [Int],
   grid: Grid,
 ) {
-  require differ_only_later(a, b, shared, now)
+  require past(a.points, now) == past(b.points, now)
 
+  // A join's rows are in the order of its items, which needn't be that of time.
   claim if joined(times, a, :previous, max_age) returns left {
     if joined(times, b, :previous, max_age) returns right {
       every k, time in times {
@@ -48,60 +45,52 @@ pub proof fn previous_ignores_the_future(
 
   claim if a.resample(grid, :previous, max_age, max_width) returns left {
     if b.resample(grid, :previous, max_age, max_width) returns right {
-      every k, each in left.points {
-        if each.time <= now { each == right.points[k] }
-      }
+      past(left.points, now) == past(right.points, now)
     }
   }
 
   claim if a.fill(:previous, max_age, max_width) returns left {
     if b.fill(:previous, max_age, max_width) returns right {
-      every k in 0..shared {
-        if a.points[k].time <= now { left.points[k] == right.points[k] }
-      }
+      past(left.points, now) == past(right.points, now)
     }
   }
 
-  lookups_agree(a, b, shared, now, max_age)
+  lookups_agree(a.points, b.points, now)
+  resamplings_agree(a, b, now, grid, max_age, max_width)
+  fills_agree(a, b, now, :previous, max_age, max_width)
 }
 
-// Stands for any summary, since it keeps all that it's given.
+// Stands for a summary of any type, since it keeps all that it's given.
 fn keep_all(values: [Int], times: [Int]) -> (List<Int>, List<Int>) { (copy values, copy times) }
 
 pub proof fn aggregates_ignore_the_future(
   a: Series<Int>,
   b: Series<Int>,
-  shared: Size,
   now: Int,
   grid: Grid,
+  summary: Summary,
 ) {
-  require differ_only_later(a, b, shared, now)
+  require past(a.points, now) == past(b.points, now)
 
   claim if a.aggregate(grid, keep_all) returns left {
     if b.aggregate(grid, keep_all) returns right {
-      every k, each in left.points {
-        if each.time <= now { each == right.points[k] }
-      }
+      past(left.points, now) == past(right.points, now)
     }
   }
 
-  prove every end: Int {
-    if end <= now {
-      rules.inside(a.points, end - grid.step, end) == rules.inside(b.points, end - grid.step, end)
+  claim if summaries(a, grid, summary) returns left {
+    if summaries(b, grid, summary) returns right {
+      past(left.points, now) == past(right.points, now)
     }
-  } by {
-    later_points_are_outside(a.points, shared, end - grid.step, end)
-    later_points_are_outside(b.points, shared, end - grid.step, end)
-    prove a.points[..shared] == b.points[..shared]
   }
-}
 
-proof fn later_points_are_outside(points: [Point<Int>], shared: Size, start: Int, end: Int) {
-  require shared <= points.size, every i in shared..points.size { points[i].time > end }
-  claim rules.inside(points, start, end) == rules.inside(points[..shared], start, end)
+  intervals_agree(a.points, b.points, now, grid.step)
+  if a.aggregate(grid, keep_all) returns left and b.aggregate(grid, keep_all) returns right {
+    filters_agree(left.points, right.points, point => point.time <= now)
+  }
 
-  if points.size > shared {
-    later_points_are_outside(points[..points.size - 1], shared, start, end)
+  if summaries(a, grid, summary) returns left and summaries(b, grid, summary) returns right {
+    filters_agree(left.points, right.points, point => point.time <= now)
   }
 }
 
@@ -144,14 +133,8 @@ pub fn chains_ignore_the_future(
   (left, right)
 }
 
-// Wherever either stream has a point up to `now`, the other has the same point, with the same key.
-spec fn streams_agree(a: [KeyedPoint<Int, Int>], b: [KeyedPoint<Int, Int>], now: Int) -> Bool {
-  (every i, each in a { each.point.time > now or (i < b.size and each == b[i]) })
-    and (every i, each in b { each.point.time > now or (i < a.size and each == a[i]) })
-}
-
 // After `now`, the two series may have any points, under any keys. The results that are series
-// agree in the same way, so this holds of a chain of calls too.
+// have the same past too, so this holds of a chain of calls.
 pub proof fn keyed_calls_ignore_the_future(
   a: KeyedSeries<Int, Int>,
   b: KeyedSeries<Int, Int>,
@@ -163,7 +146,7 @@ pub proof fn keyed_calls_ignore_the_future(
   summary: KeyedSummary,
   columns: [Column<Int, Int>],
 ) {
-  require streams_agree(a.stream, b.stream, now)
+  require keyed_past(a.stream, now) == keyed_past(b.stream, now)
 
   claim if joined_by_key(items, a, :previous, limits) returns left {
     if joined_by_key(items, b, :previous, limits) returns right {
@@ -175,18 +158,20 @@ pub proof fn keyed_calls_ignore_the_future(
 
   claim if filled_in(a, :previous, limits, widths) returns left {
     if filled_in(b, :previous, limits, widths) returns right {
-      streams_agree(left.stream, right.stream, now)
+      keyed_past(left.stream, now) == keyed_past(right.stream, now)
     }
   }
 
   claim if resampled(a, grid, :previous, limits, widths) returns left {
     if resampled(b, grid, :previous, limits, widths) returns right {
-      streams_agree(left.stream, right.stream, now)
+      keyed_past(left.stream, now) == keyed_past(right.stream, now)
     }
   }
 
   claim if summarized(a, grid, summary) returns left {
-    if summarized(b, grid, summary) returns right { streams_agree(left.stream, right.stream, now) }
+    if summarized(b, grid, summary) returns right {
+      keyed_past(left.stream, now) == keyed_past(right.stream, now)
+    }
   }
 
   claim if a.table(grid, columns) returns left {
@@ -202,7 +187,7 @@ pub proof fn keyed_calls_ignore_the_future(
   }
 
   keyed_lookups_agree(a.stream, b.stream, now)
-  keyed_widths_agree(a.stream, b.stream, now)
-  resamplings_agree(a, b, now, grid, limits, widths)
-  summaries_agree(a, b, now, grid, summary)
+  keyed_fills_agree(a, b, now, limits, widths)
+  keyed_resamplings_agree(a, b, now, grid, limits, widths)
+  keyed_summaries_agree(a, b, now, grid, summary)
 }

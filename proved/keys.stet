@@ -80,3 +80,10 @@ pub proof fn keys_are_independent(
 
   points_of_is_a_filter(series.stream, key)
 }
+
+proof fn points_of_is_a_filter(stream: [KeyedPoint<Int, Int>], key: Int) {
+  claim keyed_rules.points_of(stream, key)
+    == stream.filter(each => each.key == key).map(each => each.point)
+
+  if stream.size > 0 { points_of_is_a_filter(stream[..stream.size - 1], key) }
+}
