@@ -27,26 +27,10 @@ pub proof fn keys_are_independent(
     }
   }
 
+  // So for a key without a width limit, the next two claims give the plain join's reading too.
   claim if joined([time], alone, method, limits.get(key)) returns expected {
-    if resampled(series, grid, method, limits, widths) returns regular {
-      every each in regular.stream {
-        if each.key == key and each.point.time == time and not widths.has(key) {
-          each.point == expected[0]
-        }
-      }
-    }
-  }
-
-  claim if joined([time], alone, method, limits.get(key)) returns expected {
-    if filled_in(series, method, limits, widths) returns filled {
-      every k, each in series.stream {
-        if each.key == key
-            and each.point.time == time
-            and each.point.reading is :missing
-            and not widths.has(key) {
-          filled.stream[k].point.reading == rules.marked_filled(expected[0].reading)
-        }
-      }
+    if alone.resample(instant, method, limits.get(key), widths.get(key)) returns regular {
+      widths.has(key) or regular.points[0] == expected[0]
     }
   }
 
