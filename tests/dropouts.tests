@@ -1,10 +1,9 @@
 import sim
 import tasks
-import timealign { Grid, MaxAge, MaxWidth, Method, Position, Reading, Series, gap, observed }
+import timealign { Grid, MaxWidth, Method, Position, Reading, Series, gap, observed }
 import ./helpers {
   all_methods, between, carried, off_the_clock, point, series_of, straight, thermometer,
 }
-import ./model { Entry, Limit, Tick, points_of, reading_at }
 
 fn resampled_at(
   series: Series<Int>,
@@ -152,28 +151,4 @@ fn refuse(_before: Int, _after: Int, _position: Position) -> Int {
 
 test "nothing is interpolated in a dropout that's too wide" {
   expect resampled_at(thermometer(), 20, :interpolate(refuse), 15) == :missing
-}
-
-test "a width limit agrees with the model" (
-  entries: List<Entry>,
-  first: Tick,
-  step: Limit,
-  age: Limit?,
-  width: Limit?,
-) {
-  points = points_of(entries)
-  series = Series.new(points)
-  max_age: MaxAge? = age
-  max_width: MaxWidth? = width
-  grid = Grid.new(first - 2, 14, step + 1)
-  for method in all_methods() {
-    expect series.resample(grid, method, max_age, max_width).points
-      == grid.times().map(time => point(time, reading_at(points, time, method, max_age, max_width)))
-
-    expect series.fill(method, max_age, max_width).points == series.points.map(each => {
-      if each.reading is not :missing { return each }
-      reading = reading_at(points, each.time, method, max_age, max_width)
-      point(each.time, if reading is :observed(value, at) { carried(value, at) } else { reading })
-    })
-  }
 }

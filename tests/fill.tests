@@ -1,6 +1,6 @@
-import timealign { MaxAge, Reading, Series, gap, observed }
+import timealign { MaxAge, MaxWidth, Reading, Series, gap, observed }
 import ./helpers { all_methods, between, carried, point, straight }
-import ./model { Entry, Limit, Tick, points_of, reading_at }
+import ./model { Entry, Limit, Tick, filled, points_of }
 
 fn with_gaps() -> Series<Int> {
   Series.new([observed(0, 0), gap(1), gap(2), gap(3), observed(4, 40)])
@@ -48,16 +48,18 @@ test "filling observations twice is the same as once" (samples: List<(Tick, Bool
   }
 }
 
-test "fill agrees with the model" (entries: List<Entry>, limit: Limit?) {
+test "fill agrees with the model, without a width limit and with one" (
+  entries: List<Entry>,
+  age: Limit?,
+  width: Limit?,
+) {
   points = points_of(entries)
-  max_age: MaxAge? = limit
+  series = Series.new(points)
+  max_age: MaxAge? = age
+  max_width: MaxWidth? = width
   for method in all_methods() {
-    expected = points.sorted_by(each => each.time).map(each => {
-      if each.reading is not :missing { return each }
-      reading = reading_at(points, each.time, method, max_age)
-      point(each.time, if reading is :observed(value, at) { carried(value, at) } else { reading })
-    })
-
-    expect Series.new(points).fill(method, max_age).points == expected
+    expect series.fill(method, max_age).points == filled(points, method, max_age, none)
+    expect series.fill(method, max_age, max_width).points
+      == filled(points, method, max_age, max_width)
   }
 }

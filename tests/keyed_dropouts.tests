@@ -1,7 +1,5 @@
-import timealign { Grid, KeyedSeries, MaxWidth, Point, Series, keyed }
+import timealign { Grid, MaxWidth, keyed }
 import ./helpers { Symbols, all_methods, carried, entry, off_the_clock, quote, thermometer }
-import ./keyed_model { Limits, Log, alone, keyed_points, keys_by, keys_of, limit_of }
-import ./model { Limit, Tick, reading_at }
 
 fn sensors() -> Symbols {
   x = thermometer().points.map(each => keyed<Text, Int>("X", each))
@@ -51,35 +49,4 @@ test "a key that has no answer to give needs no width limit" {
 
   series = Symbols.new(sensors().stream + [entry("X", 20, :missing)])
   expect series.fill(:next, _ => none, key => widths[key]) == series
-}
-
-test "under width limits, each key gets what it would alone" (
-  log: Log,
-  ages: Limits,
-  widths: Limits,
-  first: Tick,
-  step: Limit,
-) {
-  points = keyed_points(log)
-  series = KeyedSeries.new(points)
-  grid = Grid.new(first, 14, step + 1)
-  for method in all_methods() {
-    expected = grid.times().flat_map(time => {
-      keys = if method is :previous { keys_by(points, time) } else { keys_of(points) }
-      keys.map(key => {
-        own = alone(points, key)
-        reading = reading_at(own, time, method, limit_of(ages, key), limit_of(widths, key))
-        keyed(key, Point { time, reading })
-      })
-    })
-
-    expect series.resample(grid, method, key => limit_of(ages, key), key => limit_of(widths, key))
-      == KeyedSeries.new(expected)
-
-    filled = series.fill(method, key => limit_of(ages, key), key => limit_of(widths, key))
-    for key in series.keys() {
-      expect filled.series(key)
-        == Series.new(alone(points, key)).fill(method, limit_of(ages, key), limit_of(widths, key))
-    }
-  }
 }

@@ -20,19 +20,25 @@ test "each gap is filled from its own key, within that key's limit" {
   ]
 }
 
+fn slots(series: KeyedSeries<Int, Int>) -> List<(Int, Int)> {
+  series.stream.map(each => (each.key, each.point.time))
+}
+
 test "a keyed fill keeps the keys and times, and fills each key as it would alone" (
   log: Log,
-  limits: Limits,
+  ages: Limits,
+  widths: Limits,
 ) {
   points = keyed_points(log)
   series = KeyedSeries.new(points)
   for method in all_methods() {
-    filled = series.fill(method, key => limit_of(limits, key))
-    expect filled.stream.map(each => (each.key, each.point.time))
-      == series.stream.map(each => (each.key, each.point.time))
+    free = series.fill(method, key => limit_of(ages, key))
+    limited = series.fill(method, key => limit_of(ages, key), key => limit_of(widths, key))
+    expect slots(free) == slots(series) and slots(limited) == slots(series)
     for key in series.keys() {
-      expect filled.series(key)
-        == Series.new(alone(points, key)).fill(method, limit_of(limits, key))
+      own = Series.new(alone(points, key))
+      expect free.series(key) == own.fill(method, limit_of(ages, key))
+      expect limited.series(key) == own.fill(method, limit_of(ages, key), limit_of(widths, key))
     }
   }
 }

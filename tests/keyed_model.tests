@@ -1,6 +1,6 @@
 // A slow and obvious version of a keyed series, which filters the points for every answer.
-import timealign { KeyedPoint, MaxAge, Point, keyed }
-import ./model { Entry, Limit, points_of }
+import timealign { Grid, KeyedPoint, MaxAge, Method, Point, keyed }
+import ./model { Entry, Limit, points_of, reading_at }
 
 // There are few keys, so that they often coincide.
 pub type Sensor = Int where 0 <= it < 4
@@ -35,4 +35,21 @@ pub fn limit_of(limits: Limits, key: Int) -> MaxAge? { try limits.get(key) }
 // The keys that have a point at or before `time`.
 pub fn keys_by(points: [KeyedPoint<Int, Int>], time: Int) -> List<Int> {
   keys_of(points).filter(key => alone(points, key).any(each => each.time <= time))
+}
+
+pub fn resampled(
+  points: [KeyedPoint<Int, Int>],
+  grid: Grid,
+  method: Method<Int>,
+  ages: Limits,
+  widths: Limits,
+) -> List<KeyedPoint<Int, Int>> {
+  grid.times().flat_map(time => {
+    keys = if method is :previous { keys_by(points, time) } else { keys_of(points) }
+    keys.map(key => {
+      own = alone(points, key)
+      reading = reading_at(own, time, method, limit_of(ages, key), limit_of(widths, key))
+      keyed(key, Point { time, reading })
+    })
+  })
 }

@@ -1,7 +1,7 @@
-import timealign { Grid, KeyedSeries, MaxAge, Point, join_keyed, keyed }
+import timealign { Grid, KeyedSeries, MaxAge, join_keyed }
 import ./helpers { Symbols, all_methods, carried, entry, quote, quotes }
-import ./keyed_model { Limits, Log, alone, keyed_points, keys_by, keys_of, limit_of }
-import ./model { Limit, Tick, reading_at }
+import ./keyed_model { Limits, Log, keyed_points, limit_of, resampled }
+import ./model { Limit, Tick }
 
 test "by previous, a symbol has no point before it's quoted" {
   expect quotes().resample(Grid.new(0, 15, step: 5), :previous, _ => none).stream == [
@@ -67,25 +67,24 @@ test "a grid may span all of the Ints" {
   ]
 }
 
-test "keyed resampling agrees with the model of each key alone" (
+test "keyed resampling agrees with the model of each key alone, without width limits and with" (
   log: Log,
-  limits: Limits,
+  ages: Limits,
+  widths: Limits,
   first: Tick,
   last: Tick,
   step: Limit,
 ) {
   points = keyed_points(log)
-  grid = Grid.new(first, last, step + 1)
-  for method in all_methods() {
-    expected = grid.times().flat_map(time => {
-      keys = if method is :previous { keys_by(points, time) } else { keys_of(points) }
-      keys.map(key => {
-        reading = reading_at(alone(points, key), time, method, limit_of(limits, key))
-        keyed(key, Point { time, reading })
-      })
-    })
+  series = KeyedSeries.new(points)
 
-    expect KeyedSeries.new(points).resample(grid, method, key => limit_of(limits, key))
-      == KeyedSeries.new(expected)
+  // The first grid may be empty, or end before a key starts. The second runs past the latest tick.
+  for grid in [Grid.new(first, last, step + 1), Grid.new(first, 14, step + 1)] {
+    for method in all_methods() {
+      expect series.resample(grid, method, key => limit_of(ages, key))
+        == KeyedSeries.new(resampled(points, grid, method, ages, widths: []))
+      expect series.resample(grid, method, key => limit_of(ages, key), key => limit_of(widths, key))
+        == KeyedSeries.new(resampled(points, grid, method, ages, widths))
+    }
   }
 }

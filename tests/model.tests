@@ -1,6 +1,6 @@
 // A slow and obvious version of the package, which searches every point for every answer.
-import timealign { MaxAge, MaxWidth, Method, Point, Position, Reading, Series, Sources, join }
-import ./helpers { all_methods }
+import timealign { Grid, MaxAge, MaxWidth, Method, Point, Position, Reading, Series, Sources, join }
+import ./helpers { all_methods, carried }
 
 // There are few times, so that they often coincide.
 pub type Tick = Int where -12 <= it <= 12
@@ -120,6 +120,31 @@ pub fn reading_at(
   ends = shown.flat_map(ends_of).filter(end => method is not :previous or end <= time)
   if max_width is some(limit) and is_too_wide(ends, time, limit) { return :missing }
   looked_up(points, time, method, max_age)
+}
+
+pub fn resampled(
+  points: [Point<Int>],
+  grid: Grid,
+  method: Method<Int>,
+  max_age: MaxAge?,
+  max_width: MaxWidth?,
+) -> List<Point<Int>> {
+  grid.times()
+    .map(time => Point { time, reading: reading_at(points, time, method, max_age, max_width) })
+}
+
+pub fn filled(
+  points: [Point<Int>],
+  method: Method<Int>,
+  max_age: MaxAge?,
+  max_width: MaxWidth?,
+) -> List<Point<Int>> {
+  points.sorted_by(each => each.time).map(each => {
+    if each.reading is not :missing { return each }
+    found = reading_at(points, each.time, method, max_age, max_width)
+    reading = if found is :observed(value, at) { carried(value, at) } else { found }
+    Point { time: each.time, reading }
+  })
 }
 
 test "join agrees with the model" (entries: List<Entry>, times: List<Tick>, limit: Limit?) {

@@ -1,6 +1,6 @@
-import timealign { Grid, MaxAge, Series, gap, observed }
+import timealign { Grid, MaxAge, MaxWidth, Series, gap, observed }
 import ./helpers { all_methods, at, between, carried, point, series_of, straight }
-import ./model { Entry, Limit, Tick, points_of, reading_at }
+import ./model { Entry, Limit, Tick, points_of, resampled }
 
 test "each grid time is marked observed, filled or missing" {
   series = series_of([(10, 1), (17, 2)])
@@ -21,17 +21,25 @@ test "an interpolated grid can be joined by nearest, but doesn't leak into previ
   expect at(regular, 20, :previous, none) == carried(0, 0)
 }
 
-test "resample agrees with the model" (
+test "resample agrees with the model, without a width limit and with one" (
   entries: List<Entry>,
   first: Tick,
   step: Limit,
-  limit: Limit?,
+  age: Limit?,
+  width: Limit?,
 ) {
   points = points_of(entries)
-  max_age: MaxAge? = limit
-  grid = Grid.new(first, 14, step + 1)
-  for method in all_methods() {
-    expect Series.new(points).resample(grid, method, max_age).points
-      == grid.times().map(time => point(time, reading_at(points, time, method, max_age)))
+  series = Series.new(points)
+  max_age: MaxAge? = age
+  max_width: MaxWidth? = width
+
+  // The second grid can start before the earliest tick.
+  for grid in [Grid.new(first, 14, step + 1), Grid.new(first - 2, 14, step + 1)] {
+    for method in all_methods() {
+      expect series.resample(grid, method, max_age).points
+        == resampled(points, grid, method, max_age, none)
+      expect series.resample(grid, method, max_age, max_width).points
+        == resampled(points, grid, method, max_age, max_width)
+    }
   }
 }
