@@ -37,6 +37,9 @@ pub fn straight(before: Int, after: Int, position: Position) -> Int {
 
 pub fn all_methods() -> List<Method<Int>> { [:previous, :next, :nearest, :interpolate(straight)] }
 
+// A position in `all_methods()`, for a test to draw.
+pub type Choice = Int where 0 <= it < 4
+
 pub type Symbols = KeyedSeries<Text, Int>
 
 pub fn quote(symbol: Text, time: Int, price: Int) -> KeyedPoint<Text, Int> {

@@ -1,10 +1,8 @@
 // The harms that keys could add, tried on chains of calls. None of this uses the model's answers.
 import timealign { Grid, KeyedPoint, KeyedSeries, Method, Point, join_keyed, keyed }
-import ./helpers { all_methods }
+import ./helpers { Choice, all_methods }
 import ./keyed_model { Limits, Log, Sensor, keyed_points, limit_of }
 import ./model { Limit, Tick }
-
-type Choice = Int where 0 <= it < 4
 
 type Step =
   | fill(Choice, Limits, Limits)

@@ -19,13 +19,13 @@ test "a filled gap doesn't win a tie against the observation after it" {
 }
 
 // A is observed at 20 and resampled up to 80, and then B arrives late.
-fn with_late_reading() -> List<Point<Int>> {
+fn fills_then_late_reading() -> List<Point<Int>> {
   regular = series_of([(20, a)]).resample(Grid.new(20, 80, step: 20), :previous, max_age: none)
   regular.points + [observed(55, b)]
 }
 
 test "previous gives a late reading, and not the older fills after it" {
-  series = Series.new(with_late_reading())
+  series = Series.new(fills_then_late_reading())
   expect at(series, 41, :previous, none) == carried(a, 20)
   expect at(series, 61, :previous, none) == carried(b, 55)
   expect at(series, 85, :previous, none) == carried(b, 55)
@@ -34,14 +34,14 @@ test "previous gives a late reading, and not the older fills after it" {
 }
 
 test "nearest gives a late reading, even at an older fill's own time" {
-  series = Series.new(with_late_reading())
+  series = Series.new(fills_then_late_reading())
   expect at(series, 44, :nearest, none) == carried(a, 20)
   expect at(series, 58, :nearest, none) == carried(b, 55)
   expect at(series, 60, :nearest, none) == carried(b, 55)
 }
 
 test "filling again uses a late reading, and leaves the older fills alone" {
-  series = Series.new(with_late_reading() + [gap(70)]).fill(:previous, max_age: none)
+  series = Series.new(fills_then_late_reading() + [gap(70)]).fill(:previous, max_age: none)
   expect series.points == [
     observed(20, a),
     point(40, carried(a, 20)),
@@ -81,7 +81,7 @@ test "a late aggregate overtakes the fills from an older one" {
 }
 
 test "an overtaken fill doesn't serve even when nothing else does" {
-  series = Series.new(with_late_reading())
+  series = Series.new(fills_then_late_reading())
   expect at(series, 56, :next, none) == :missing
   expect at(series, 80, :next, none) == :missing
   expect at(series, 80, :interpolate(straight), none) == :missing

@@ -1,11 +1,10 @@
 // The harms that must never happen, tried on chains of calls. None of this uses the model's
 // answers.
 import timealign { Grid, Method, Point, Series, gap, observed }
-import ./helpers { all_methods, at }
+import ./helpers { Choice, all_methods, at }
 import ./model { Limit, Tick }
 
 type Sample = value(Tick) | empty(Tick)
-type Choice = Int where 0 <= it < 4
 
 type Step =
   | fill(Choice, Limit, Limit?)

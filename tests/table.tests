@@ -1,7 +1,7 @@
 import timealign {
   Column, Grid, KeyedSeries, Reading, Row, Series, Sources, keyed, linear, observed,
 }
-import ./helpers { Symbols, all_methods, carried, quote, quotes }
+import ./helpers { Choice, Symbols, all_methods, carried, quote, quotes }
 import ./keyed_model { Log, Sensor, alone, keyed_points }
 import ./model { Entry, Limit, Tick, points_of, reading_at }
 
@@ -45,8 +45,6 @@ test "without columns, each row has only its time" {
   expect quotes().table(Grid.new(0, 5, step: 5), [])
     == [Row<Int> { time: 0, readings: [] }, Row<Int> { time: 5, readings: [] }]
 }
-
-type Choice = Int where 0 <= it < 4
 
 test "a table agrees with the model of each column's key alone" (
   log: Log,
