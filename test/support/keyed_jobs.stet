@@ -1,12 +1,9 @@
 // The keyed calls' jobs for test/scale.stet. Each input has a shape that would make work for each
 // pair of a key and a point, a key and a grid time, or a column and a point take many minutes.
-//
-// This isn't a script of its own, since `stet prove` refuses a program in this folder that leaves
-// out some of the package's lookups.
 import timealign {
   Column, Grid, KeyedSeries, Point, Reading, Sources, gap, join_keyed, keyed, observed,
 }
-import ./timing { measure, methods }
+import ./timing { around_two_runs, measure, methods, offset_at_three_tenths }
 
 type Log = KeyedSeries<Int, F64>
 
@@ -167,9 +164,42 @@ fn cells(log: Log, grid: Grid, columns: [Column<Int, F64>]) -> Int {
   log.table(grid, columns).sum(row => row.readings.count(reading => reading is not :missing))
 }
 
+// A backtest that joins each order by itself, 3 after every tenth observation.
+fn single_joins(size: Size) {
+  log = log_by(size, _ => 0, k => observed(10 * k, F64(k)))
+  orders = List.filled_by(size / 10, k => k)
+  for (name, method) in methods() {
+    offset = offset_at_three_tenths(method)
+    measure("single keyed joins, {name}", orders.size, orders.size, () => orders.count(k => {
+      rows = join_keyed([100 * k + 3], _ => 0, time => time, log, method, _ => none)
+      rows[0].reading.value() == F64(10 * k) + offset
+    }))
+  }
+}
+
+// Wherever the item is, its join mustn't walk there, and another key's gap mustn't make it.
+fn single_joins_anywhere(size: Size) {
+  runs = List.filled_by(size, k => keyed(0, observed(if k < size / 2 { 0 } else { 10 }, 1.0)))
+  log = Log.new(runs + [keyed(1, gap(5))])
+  rounds = size / 50
+  times = around_two_runs(rounds)
+  for (name, method) in methods() {
+    measure(
+      "single keyed joins anywhere, {name}",
+      times.size,
+      2 * rounds,
+      () => times.count(time => {
+        join_keyed([time], _ => 0, each => each, log, method, _ => 1)[0].reading is not :missing
+      }),
+    )
+  }
+}
+
 pub fn run(size: Size) {
   many_keys(size)
   for key_count in [1, size.isqrt(), size] { mixed_keys(size, key_count) }
   late_keys(size)
   shared_key(size)
+  single_joins(size)
+  single_joins_anywhere(size)
 }

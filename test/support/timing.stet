@@ -24,3 +24,18 @@ pub fn methods() -> List<(Str, Method<F64>)> {
     ("interpolate", :interpolate(linear)),
   ]
 }
+
+// What the method gives three tenths of the way from a value of 0 to a value of 1.
+pub fn offset_at_three_tenths(method: Method<F64>) -> F64 {
+  match method {
+    :previous | :nearest => 0.0
+    :next => 1.0
+    :interpolate(_) => 0.3
+  }
+}
+
+// Each round has a time before, at, between and after two runs of points, which are at 0 and 10.
+pub fn around_two_runs(rounds: Size) -> List<Int> {
+  places = [-5, 0, 5, 10, 15]
+  List.filled_by(rounds * places.size, k => places[k % places.size])
+}
