@@ -1,8 +1,23 @@
 # timealign
 
-As-of joins, regular resampling and gap filling for irregular timestamped values of any type, for
-Stet programs. Times are any Ints, in a unit that you choose. Add the package with
-`stet add DIR local/timealign`, where DIR is this folder.
+timealign is a Stet package for lining up measurements that don't arrive on the same clock ticks. It
+can pair each of your items with the latest value from a series, as a trading backtest pairs orders
+with quotes. That's called an as-of join. It can also put a series on evenly spaced times, fill in the
+values that it's missing, and summarize it by intervals.
+
+Times are Ints, in a unit that you choose, and values can have any type. You say how old a value may
+be, and each result tells you whether it was observed, filled in or missing.
+
+## Getting started
+Make a program and add the package to it, with this folder's path in place of DIR.
+
+```sh
+stet new app tool empty
+cd app
+stet add DIR local/timealign
+```
+
+Save this as src/main.stet, and run it with `stet run src/main.stet`. It prints the text below it.
 
 ```stet
 import local/timealign { Grid, Series, gap, join, linear, observed }
@@ -37,7 +52,31 @@ B: no fresh quote
 [18, 20.5, 23]
 [18, 19, 19]
 ```
+Order A gets the quote from 1400, and order B gets none, since that quote is 2600 ms old by then.
 demo/main.stet is a longer example.
+
+## Terms
+A *series* is a list of points in order of time. Each *point* has a `time`, also called its stamp, and a
+`reading`. There are four kinds of point.
+
+- An **observation** holds a value that was observed at the point's own time. Its reading is
+  `:observed(value, at)`, where `at` is that time.
+- An **aggregate** holds a summary of an interval, such as an hour's mean, and is stamped at the interval's
+  end. Its reading is `:observed(value, at)` too, but `at` is the earlier time of its newest observation. If
+  that's exactly at the stamp, the summary counts as an observation. The code calls observations and
+  aggregates together the *firsthand* points.
+- A **fill** holds a value that was carried or interpolated from other points. Its reading is
+  `:filled(value, sources)`. `sources.first` and `sources.last` are the times of the original observations,
+  and differ only after interpolation.
+- A **gap** has no value. Its reading is `:missing`.
+
+`reading.value()` and `reading.sources()` work on any reading, and give `none` for a gap.
+
+A *lookup* finds the reading for one time, and is what `join`, `resample` and `fill` are made of. It passes
+over gaps, so a gap never hides a value. It also passes over a fill or an aggregate that's *overtaken*,
+which means that the series has a better point that it didn't take into account. That usually comes of
+merging in a late reading, and "Late readings" below has the exact rule. A *grid* is a run of evenly spaced
+times.
 
 ## Calls
 | Call | What it gives |
@@ -46,14 +85,11 @@ demo/main.stet is a longer example.
 | `join(items, time_of, series, method, max_age)` | An `item` and a `reading` for each of your items, in your order. To join two series, pass one's `.points` as the items. |
 | `series.resample(grid, method, max_age, max_width)` | A series with a point at each grid time. You can leave out `max_width`, here and in `fill`. |
 | `series.fill(method, max_age, max_width)` | The same series, with its missing points filled where the limits allow. |
-| `series.aggregate(grid, (values, times) => …)` | A series with a summary of the observations in (t − step, t] for each grid time t. An interval without any is missing. |
+| `series.aggregate(grid, (values, times) => …)` | A series with a summary of the observations and aggregates in (t − step, t] for each grid time t. An interval without any is missing. |
 | `Grid.new(first, last, step)` | The times from `first` up to and including `last`. |
 | `Grid.covering(first, last, step)` | The multiples of `step` whose intervals cover `first` to `last`. |
 
-Every result is a `Reading`, which is `:observed(value, at)`, `:filled(value, sources)` or `:missing`.
-`sources.first` and `sources.last` are the times of the original observations, and differ only after
-interpolation. `at` is the point's own time, or for an aggregate that of its newest observation.
-`reading.value()` and `reading.sources()` read either kind.
+The `method` says where a lookup finds its value.
 
 | Method | The value for a time | Among equal timestamps |
 |-|-|-|
@@ -78,20 +114,6 @@ interpolation. `at` is the point's own time, or for an aggregate that of its new
   `aggregate` leaves fills out. Keep every call of a backtest backward: after one that looks ahead,
   `:previous` still gives nothing that was observed later, but which value it finds can depend on later
   points, and it may be the summary of an interval that hasn't ended.
-- **Late readings can be merged** into a filled series, with `Series.new(filled.points + late)`. `join`,
-  `resample` and `fill` pass over an *overtaken* fill as they do a gap, whatever the method, time or
-  limit, so the answer may be missing. A fill is overtaken if the series has an observation or an
-  aggregate that:
-  - has the fill's timestamp; or
-  - is stamped before the fill, and was observed after the fill's first source; or
-  - is stamped after the fill, and before the fill's last source.
-
-  The fill stays in `.points` with its value and sources, and `fill` leaves it alone.
-- **A late reading overtakes an aggregate too,** if it's later than the aggregate's newest observation, and
-  at or before its stamp. Only a point that was observed at its own time can do that. Lookups pass over
-  the aggregate, but it stays in `.points`, and still ends a dropout, overtakes fills and counts in `aggregate`.
-- **Merging two filled series can still hide the fresher fill,** since one fill never overtakes another.
-  The same goes for two aggregates that were observed before their stamps.
 - **Values are copied** into results, so wrap large ones in `Frozen.of`.
 
 A call on ten million sorted floats takes about half a second. On a series that holds only observations, a
@@ -99,8 +121,25 @@ join of one item takes about log n steps, so you can join items singly: 100,000 
 points take about 20 ms. Otherwise ask for many times in one call. A lookup steps over gaps one by one, and
 if it meets a fill, or an aggregate that may be overtaken, it goes over the whole series.
 
+## Late readings
+You can merge late readings into a filled series, with `Series.new(filled.points + late)`. Lookups pass over
+the points that this overtakes, whatever the method, time or limit, so the answer may be missing.
+
+- **A fill is overtaken** if the series has an observation or an aggregate that:
+  - has the fill's timestamp; or
+  - is stamped before the fill, and was observed after the fill's first source; or
+  - is stamped after the fill, and before the fill's last source.
+
+  The fill stays in `.points` with its value and sources, and `fill` leaves it alone.
+- **An aggregate is overtaken** by an observation that's later than its newest one, and at or before its
+  stamp. It stays in `.points`, and still ends a dropout (see below), overtakes fills and counts in
+  `aggregate`.
+- **Merging two filled series can still hide the fresher fill,** since one fill never overtakes another.
+  The same goes for two aggregates.
+
 ## Leaving long dropouts empty
-Give `fill` or `resample` a `max_width` to bridge short dropouts and leave long ones empty.
+A dropout is a stretch of time in which nothing was observed. Give `fill` or `resample` a `max_width` to
+bridge short dropouts and leave long ones empty.
 
 ```stet
 import local/timealign { Grid, Series, linear, observed }
@@ -127,9 +166,9 @@ fn main() {
 ```
 
 - **A dropout** is the time strictly between two neighboring *ends*, and its width is the difference of
-  their times. The ends are the observations, the aggregates' stamps, and both source times of every fill,
-  even one that's overtaken or too old. So a resampled series can still be bridged, though an observation
-  that left no trace in it doesn't count. A gap or a fill's own timestamp ends nothing.
+  their times. The ends are the observations, the aggregates' stamps, and both source times of every fill.
+  They count even if their point is overtaken or too old. So a resampled series can still be bridged, though
+  an observation that left no trace in it doesn't count. A gap or a fill's own timestamp ends nothing.
 - **In one that's wider than `max_width`,** a gap stays missing and a grid time gets missing, even if the
   series has a fill there. `fill` keeps the values that you had, and `max_age` still applies elsewhere.
 - **Before the first end or after the last,** the width runs from that end to the time asked for. With no
@@ -230,15 +269,33 @@ X: no fresh quote
 A keyed call on a million sorted floats takes 0.1 to 0.5 s, whether they have one key or a million.
 A keyed join of one item takes about log n steps, if its key holds only observations.
 
+## Answers that may surprise you
+- **A later join bridges a dropout that `max_width` left empty,** since a join takes no width limit. Give
+  it a `max_age`, or read the resampled points directly.
+- **Filling first can make `:nearest` and `:interpolate` much worse,** since they use a fill as if its value
+  belonged at the fill's own time, and the sources may not show it. Use them on the unfilled series.
+- **A correction at the same timestamp only counts from that time on.** For an earlier time, `:next`,
+  `:nearest` and `:interpolate` use the first of the tied points, so remove the wrong one.
+- **A merge can count an observation twice.** Resampling keeps an observation that's on the grid as it is,
+  so if you merge the result back into its series, `aggregate` counts both copies.
+- **Totals can lose observations without warning.** `Grid.new` may end before your last point, where
+  `Grid.covering` doesn't. Resampling turns values into fills, which don't count, so aggregate first.
+- **Aggregating twice moves observations if the steps don't nest,** as with every 10 and then every 15,
+  since each summary goes whole into the interval that holds its stamp.
+- **Shifting a point's `time` doesn't shift when it was observed.** Moved later, it acts as an aggregate
+  that's already that old, and moved earlier, it panics. Build it again with `observed(time + shift, value)`.
+
 ## What's proved
-The proofs are for series of Ints, with Ints as keys. Other types run the same code, and some are tested.
+The compiler proves the statements in this section for every input, and `stet prove --thorough` checks
+them again. The proofs are for series of Ints, with Ints as keys. Other types run the same code, and some
+are tested.
 
 **Each call's answer** (beside its code)
 - `join`, `resample` and `fill` give one answer for each item, grid time or point, and it's the one
   that the rules above and in NOTES.md describe, under any `max_age` and `max_width` (core/rules.stet).
   `fill` leaves alone every point that had a value.
-- `aggregate` gives your function exactly the observations in each interval, stamps the result at the
-  interval's end, and dates it by the newest of them.
+- `aggregate` gives your function exactly the observations and aggregates in each interval, stamps the
+  result at the interval's end, and dates it by the newest observation behind them.
 - `Series.new` sorts without losing a point or reordering equal times.
 - `Grid.new` has exactly the times that you asked for, and `Grid.covering` has no interval to spare.
   They fail only if the step is below 1, or the grid would pass 2^56 times or the largest Int.
@@ -253,10 +310,11 @@ The proofs are for series of Ints, with Ints as keys. Other types run the same c
 - Take any chain of `aggregate` and of `join`, `resample` and `fill` by `:previous`, with any limits. Adding
   or changing later points in your list, sorted or not, never alters its result for an earlier time. The
   chain has to keep the same grids and items, and your summary has to depend only on its arguments.
-- In one call, by any method, the answer for a time doesn't depend on your other items, or on where the
-  grid ends.
+- If two keyed streams are the same up to some time, their results up to then have the same readings and
+  keys, in the same order. That holds for `aggregate`, and for `join_keyed`, `fill`, `resample` and a table's
+  columns by `:previous`. Your limits and your summary have to depend only on their arguments.
 
-**Which value you get, and how old it is** (proved/)
+**Which value you get, and how old it is** (proved/values.stet, observations.stet and ages.stet)
 
 The first four are about the values that `join`, `resample` and `fill` look up. `fill` looks up only the
 gaps, so its result still holds any fill that you gave it, even one that's too old or overtaken.
@@ -266,8 +324,7 @@ gaps, so its result still holds any fill that you gave it, even one that's too o
 - If the closest value on the side that you asked for is an observation, or an aggregate that isn't
   overtaken, with no tie, and it's within `max_age`, you get it, unless a `max_width` rules it out. For
   `:interpolate`, that's only a value at that very time.
-- Fills, gaps and aggregates never change the answer at an observation's own time. Here and in the next
-  line, an observation is any point that was observed at its own time.
+- Fills, gaps and aggregates never change the answer at an observation's own time.
 - Fills and aggregates never hide an observation. No value comes from before the latest
   observation at or before the time, or from after the first one at or after it. And without a
   `max_width`, `:previous`, `:next` and `:nearest` give a value whenever the side that you asked for has an
@@ -277,6 +334,8 @@ gaps, so its result still holds any fill that you gave it, even one that's too o
 - If the chain also interpolates or aggregates, an interpolated value's sources still span both of its
   ends, and an aggregate is dated by its newest observation. For chains, that's proved for a series whose
   values are their times, with the largest as each summary.
+- In one call, by any method, the answer for a time doesn't depend on your other items, or on where the
+  grid ends.
 
 **Dropouts** (proved/dropouts.stet)
 - A `max_width` only ever turns an answer into missing, and never at the time of an observation or an
@@ -289,10 +348,6 @@ gaps, so its result still holds any fill that you gave it, even one that's too o
 - One key's points never affect another's readings. Each reading that `join_keyed`, `table` or the keyed
   `fill` or `resample` looks up is the one that a series of only that key's points gives, under the same
   limits.
-- Looking backward never sees later points or keys. If two streams are the same up to some time, their
-  results up to then have the same readings and keys, in the same order. That holds for `aggregate`, and
-  for `join_keyed`, `fill`, `resample` and a table's columns by `:previous`. Your limits and your summary
-  have to depend only on their arguments.
 
 **No panics** (proved/panics.stet)
 - `Series.new`, `join`, `resample`, `fill`, `aggregate`, their keyed versions and `table` never panic,
@@ -314,6 +369,8 @@ copying values, finding overtaken points and measuring dropouts.
   gathers at most `points`.
 
 ## What's only tested
+`stet test --thorough --scripts` runs the tests, apart from the scripts in slow/. They check these things,
+which no proof covers:
 - That the rest of the work on sorted input is linear. test/scale.stet times each call on a million
   points, with long runs of gaps, fills, overtaken points and equal timestamps, with long and short
   dropouts, with sources in and out of order, and with empty and crowded intervals. Its limit catches
@@ -328,12 +385,14 @@ copying values, finding overtaken points and measuring dropouts.
   proof that keyed calls ignore the future starts from the stream.
 - That a join asks for each item's time, and its key, once and in order. The proofs of a join's answers
   are for functions that depend only on the item.
+- That a keyed call asks for its limits and its summaries as NOTES.md says.
 - That a call holds at most a few copies of a value for each time that it returns it.
 - That a program can add the package and be released, even if it says `must not panic`, or its values
   hold a Map (test/backtest.sh, slow/importer.sh and slow/keyed_importer.sh).
 - That the examples on this page print what they show (test/readme.sh).
-- The arithmetic of `linear` and `fraction`, and that `linear` stays between two finite values.
-- Which error a grid fails with, and that a failure in your summary function reaches you.
+- That the answers that may surprise you are as described (tests/pitfalls.tests).
+- That the arithmetic of `linear` and `fraction` is right, and that `linear` stays between two finite values.
+- That a grid fails with the right error, and that a failure in your summary function reaches you.
 
 The tests also compare each call with a slow model, and try random chains of calls for look-ahead,
 stale values, hidden late readings and leaks between keys.

@@ -1,4 +1,6 @@
-// Answers that follow from the rules, but that could surprise a user.
+// Answers that follow from the rules, but that could surprise a user. README.md warns of each.
+import sim
+import tasks
 import timealign { Grid, Series, gap, observed }
 import ./helpers { at, between, carried, point, series_of, straight, thermometer }
 
@@ -61,8 +63,14 @@ test "aggregating twice moves observations if the steps don't nest" {
     == [point(15, :observed(3, 10)), point(30, :observed(12, 25))]
 }
 
+fn shifted(shift: Int) -> Series<Int> {
+  Series.new(rainfall().points.map(each => point(each.time + shift, each.reading)))
+}
+
 test "shifting a point's time doesn't shift when it was observed" {
-  shifted = Series.new(rainfall().points.map(each => point(each.time + 3600, each.reading)))
-  expect at(shifted, 3610, :previous, none) == :observed(2, 10)
-  expect at(shifted, 3610, :previous, 60) == :missing
+  expect at(shifted(3600), 3610, :previous, none) == :observed(2, 10)
+  expect at(shifted(3600), 3610, :previous, 60) == :missing
+
+  sim.allow_panics(1)
+  expect tasks.isolated(() => shifted(-3600).points.size) fails tasks.StopReport { .. }
 }
