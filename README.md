@@ -66,8 +66,8 @@ A *series* is a list of points in order of time. Each *point* has a `time`, also
   that's exactly at the stamp, the summary counts as an observation. The code calls observations and
   aggregates together the *firsthand* points.
 - A **fill** holds a value that was carried or interpolated from other points. Its reading is
-  `:filled(value, sources)`. `sources.first` and `sources.last` are the times of the original observations,
-  and differ only after interpolation.
+  `:filled(value, sources)`. `sources.first` and `sources.last` are the times of the original observations.
+  They differ only after interpolation, when they span the sources of both ends.
 - A **gap** has no value. Its reading is `:missing`.
 
 `reading.value()` and `reading.sources()` work on any reading, and give `none` for a gap.
@@ -86,8 +86,8 @@ times.
 | `series.resample(grid, method, max_age, max_width)` | A series with a point at each grid time. You can leave out `max_width`, here and in `fill`. |
 | `series.fill(method, max_age, max_width)` | The same series, with its missing points filled where the limits allow. |
 | `series.aggregate(grid, (values, times) => …)` | A series with a summary of the observations and aggregates in (t − step, t] for each grid time t. An interval without any is missing. |
-| `Grid.new(first, last, step)` | The times from `first` up to and including `last`. |
-| `Grid.covering(first, last, step)` | The multiples of `step` whose intervals cover `first` to `last`. |
+| `Grid.new(first, last, step)` | The times from `first` up to and including `last`. It fails if the step is below 1, or there would be more than 2^56 times. |
+| `Grid.covering(first, last, step)` | The multiples of `step` whose intervals cover `first` to `last`. It fails in the same ways, or if it would end after the largest Int. |
 
 The `method` says where a lookup finds its value.
 
