@@ -193,13 +193,14 @@ fn aggregate_each_key<K: Key + Owned + Copy, T: Owned + Copy, R: Owned + Copy, E
   interleaving.interleave(keys, parts)
 }
 
-// For each column, a reading for each of `times`, which are in order. Columns that share a key are
-// looked up together.
+// For each column, a reading for each of `times`. Columns that share a key are looked up together.
 fn read_columns<K: Key + Owned + Copy, T: Owned + Copy>(
   series: KeyedSeries<K, T>,
   times: [Int],
   columns: [Column<K, T>],
 ) -> List<List<Reading<T>>> {
+  require times.is_sorted()
+
   var found = List.filled(columns.size, List<Reading<T>>.filled(times.size, :missing))
   groups = positions_by_key(columns, column => column.key)
   for key, places in groups {
