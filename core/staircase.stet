@@ -29,8 +29,6 @@ pub fn find_last(marks: [Mark], times: [Int], reaches: [i128]) -> List<List<Size
   var found = List.filled(reaches.size, List<Size?>.filled(times.size, none))
   var steps = List<Step>(), passed = 0
   for k, time in times {
-    invariant found.size == reaches.size
-
     // The times that are done have their answers.
     invariant every j, column in found {
       column.size == times.size

@@ -28,7 +28,11 @@ proof fn keyed_lookups_agree(a: [KeyedPoint<Int, Int>], b: [KeyedPoint<Int, Int>
   } by {
     key_is_in_order(a, key)
     key_is_in_order(b, key)
+
+    // The key's past comes from the stream's.
     past_of_a_key(a, key, now)
+
+    // So it's the same in the other stream, and the lemma for plain series applies.
     past_of_a_key(b, key, now)
     lookups_agree(keyed_rules.points_of(a, key), keyed_rules.points_of(b, key), now)
   }
@@ -48,6 +52,8 @@ proof fn keyed_intervals_agree(
     }
   } by {
     past_of_a_key(a, key, now)
+
+    // As above, the key has the same past in both streams.
     past_of_a_key(b, key, now)
     intervals_agree(keyed_rules.points_of(a, key), keyed_rules.points_of(b, key), now, step)
   }
